@@ -1,0 +1,14 @@
+// These tests run the real main on a simulated machine.
+import server/scenarios { run_command }
+
+fn with_tool(scene: fn()) {
+  scenarios.run(main, autostart: false, files: [("taken", "")], scene)
+}
+
+test "a wrong command line exits with 2, and a folder that can't be made with 3" with scenarios {
+  with_tool(() => {
+    expect run_command("--help").stdout.contains("usage")
+    expect run_command("").exit_code == 2
+    expect run_command("taken").exit_code == 3
+  })
+}
