@@ -1,0 +1,165 @@
+// Photographs the model. A point is in shadow only if a ray from it to the sun meets a solid.
+import parallel
+import vectors
+import ./camera { View }
+import ./geometry { Vec, unit, up }
+import ./picture { Color, Picture, Pixel, Point, color, point }
+import ./solid { Hit, Ray, Shape, Solid }
+
+const board = color(0xeeede9)
+const sunlight = color(0xfffaf0)
+const skylight = color(0x7d9bd8)
+
+// Light that bounces off the board keeps the shaded side of the wood from turning gray.
+const bounced_light = color(0x9c93ad)
+
+const bins_across = 48
+
+// All of the camera's rays are parallel, and so are the sun's. So the solids are sorted into a grid
+// of bins across each of those beams, and a ray only tries the ones in its own bin.
+type Beam {
+  solids: [Solid],
+  across: Vec,
+  along: Vec,
+  low: Point,
+  high: Point,
+  bins: List<List<Int>>,
+}
+
+fn Beam.new(solids: [Solid], direction: Vec) -> Beam {
+  across = unit(direction.cross(up))
+  along = across.cross(direction)
+  outlines = solids.map(piece => {
+    (x, y) = (piece.shape.extent(across), piece.shape.extent(along))
+    (vectors.vec2(x.0, y.0), vectors.vec2(x.1, y.1))
+  })
+
+  var beam = Beam { solids, across, along, low: point(-1, -1), high: point(1, 1), bins: [] }
+  for (low, high) in outlines {
+    beam.low = beam.low.min(low)
+    beam.high = beam.high.max(high)
+  }
+
+  beam.bins.grow_to(bins_across * bins_across, [])
+  for index, (low, high) in outlines {
+    (first, last) = (beam.bin_of(low), beam.bin_of(high))
+    for row in first.1..=last.1 {
+      for column in first.0..=last.0 { beam.bins[row * bins_across + column].push(index) }
+    }
+  }
+
+  beam
+}
+
+fn Beam.bin_of(self, at: Point) -> (Int, Int) {
+  place = (at - @low) / (@high - @low) * F64(bins_across)
+  (place.x.to_int_clamped(0, bins_across - 1), place.y.to_int_clamped(0, bins_across - 1))
+}
+
+fn Beam.candidates(self, through: Vec) -> [Int] {
+  (column, row) = @bin_of(vectors.vec2(through.dot(@across), through.dot(@along)))
+  @bins[row * bins_across + column]
+}
+
+fn Beam.is_blocked(self, ray: Ray) -> Bool {
+  @candidates(ray.from)
+    .any(index => @solids[index].shape.entry(ray) is some(hit) and hit.distance > 0.0)
+}
+
+type Studio { view: View, sun: Vec, sight: Beam, light: Beam }
+
+// Returns how squarely the sun strikes a surface, which is 0 in shadow.
+fn Studio.sunshine(self, at: Vec, normal: Vec) -> F64 {
+  facing = normal.dot(@sun)
+  if facing <= 0.0 or @light.is_blocked(Ray { from: at + normal * 1e-6, direction: @sun }) {
+    0.0
+  } else {
+    facing
+  }
+}
+
+fn Studio.sample(self, pixel: Point) -> Color {
+  ray = @view.ray(pixel)
+  var nearest = Hit { distance: -ray.from.y / ray.direction.y, normal: up }, seen: Int? = none
+  for index in @sight.candidates(ray.from) {
+    if @sight.solids[index].shape.entry(ray) is some(hit) and hit.distance < nearest.distance {
+      nearest = hit
+      seen = index
+    }
+  }
+
+  (at, normal) = (ray.at(nearest.distance), nearest.normal)
+  sunshine = @sunshine(at, normal)
+  index = seen else return board * if sunshine > 0.0 { sunlight } else { skylight }
+  piece = @sight.solids[index]
+  rounded_light =
+    (bounced_light * (1.0 + 0.12 * normal.y)).mix(sunlight, sunshine * (1.6 - 0.6 * sunshine))
+  match piece.finish {
+    :wood(tone, across) => tone * rounded_light * grain((at - piece.shape.center()).dot(across))
+    :paint(tone) => tone * rounded_light
+    :card(tone) =>
+      tone * card_light(sunshine, normal) * pencil(piece.shape, at, 1.1 / @view.camera.scale)
+  }
+}
+
+fn card_light(sunshine: F64, normal: Vec) -> Color {
+  if sunshine > 0.0 {
+    sunlight * (0.9 + 0.1 * sunshine)
+  } else {
+    skylight.mix(sunlight, 0.3 - 0.45 * normal.z)
+  }
+}
+
+fn grain(across: F64) -> F64 {
+  0.98 + 0.025 * (across * 130.0 + 2.0 * (across * 41.0).sin()).sin()
+}
+
+// Darkens the cut edges of a piece of card.
+fn pencil(shape: Shape, at: Vec, line_width: F64) -> F64 {
+  :block(block) = shape else return 1.0
+  inset = block.half_size - block.axes.transpose().apply(at - block.center).abs()
+  if [inset.x, inset.y, inset.z].count(depth => depth < line_width) >= 2 { 0.87 } else { 1.0 }
+}
+
+fn Studio.smooth_sample(self, x: Int, y: Int) -> Color {
+  var total = color(0)
+  for i in 0..16 {
+    total = total + @sample(point(x, y) + (point(i % 4, i / 4) + 0.5) / 4)
+  }
+
+  total / 16
+}
+
+fn contrast(a: Pixel, b: Pixel) -> Int {
+  (Int(a.red) - b.red).abs() + (Int(a.green) - b.green).abs() + (Int(a.blue) - b.blue).abs()
+}
+
+fn is_on_edge(draft: Picture, x: Int, y: Int) -> Bool {
+  for near_y in max(y - 1, 0)..min(y + 2, draft.height) {
+    for near_x in max(x - 1, 0)..min(x + 2, draft.width) {
+      if contrast(draft.at(x, y), draft.at(near_x, near_y)) > 12 { return true }
+    }
+  }
+
+  false
+}
+
+// `sun` is the direction toward the sun.
+pub fn photograph(solids: [Solid], sun: Vec, view: View) -> Picture {
+  studio = Studio { view, sun, sight: Beam(solids, view.camera.axes.z), light: Beam(solids, sun) }
+  draft = develop(view, (x, y) => studio.sample(point(x, y) + 0.5).pixel())
+  develop(view, (x, y) => if is_on_edge(draft, x, y) {
+    studio.smooth_sample(x, y).pixel()
+  } else {
+    draft.at(x, y)
+  })
+}
+
+fn develop(view: View, pixel_at: pure fn(Int, Int) -> Pixel) -> Picture {
+  (width, height) = (view.width, view.height)
+  Picture {
+    width,
+    height,
+    pixels: parallel.filled_by(width * height, i => pixel_at(i % width, i / width)),
+  }
+}
