@@ -1,0 +1,63 @@
+// Things that children borrow from the boathouse.
+import ./body { Grip }
+import ./geometry { Turn, Vec, about_x, about_y, about_z, origin, up, vec }
+import ./picture { color }
+import ./solid { Finish, Solid, Taper }
+
+// A prop is modeled along y. It can be held anywhere from the origin up to `handle`. `bulk` is the
+// room that it needs around its length, and `supply` is how many one disguise may use.
+pub table Prop | length: F64 | handle: F64 | bulk: F64 | supply: Int {
+  oar          | 1.5         | 0.9         | 0.025     | 1
+  bucket       | 0.36        | 0.0         | 0.1       | 1
+  branch       | 0.58        | 0.1         | 0.03      | 2
+  broom        | 1.15        | 0.65        | 0.035     | 1
+}
+
+const walnut: Finish = :wood(color(0xa9744a), vec(1.0, 0.1, 0.0))
+const straw: Finish = :wood(color(0xe0bb62), vec(2.0, 0.0, 0.0))
+const tin: Finish = :paint(color(0xb4bec6))
+const hollow: Finish = :paint(color(0x5d6878))
+
+fn Prop.model(self) -> List<Solid> {
+  tip = up * @length
+  match self {
+    :oar => [
+      walnut.peg(origin, up * 1.1, 0.027, 0.027),
+      walnut.block(tip - up * 0.23, about_y(0.0), vec(0.085, 0.23, 0.014)),
+    ]
+    :bucket => [
+      tin.drum(up * 0.11, tip, 0.135, 0.1),
+      hollow.drum(up * 0.108, up * 0.12, 0.12, 0.12),
+      hollow.peg(origin, vec(0.13, 0.11, 0.0), 0.011, 0.011),
+      hollow.peg(origin, vec(-0.13, 0.11, 0.0), 0.011, 0.011),
+    ]
+    :branch => [
+      walnut.peg(origin, tip, 0.025, 0.016),
+      walnut.peg(up * 0.14, vec(0.17, 0.31, 0.0), 0.021, 0.015),
+      walnut.peg(up * 0.25, vec(-0.15, 0.43, 0.0), 0.021, 0.015),
+      walnut.peg(up * 0.36, vec(0.13, 0.51, 0.0), 0.019, 0.015),
+    ]
+    :broom => [walnut.peg(origin, up * 0.8, 0.024, 0.024), straw.drum(up * 0.78, tip, 0.04, 0.11)]
+  }
+}
+
+fn Prop.placement(self, hand: Vec, grip: Grip) -> (Turn, Vec) {
+  turn = about_z(grip.tilt).times(about_x(grip.dip)).times(about_y(grip.roll))
+  (turn, hand - turn.y * (grip.hold * @handle))
+}
+
+pub fn Prop.solids(self, hand: Vec, grip: Grip) -> List<Solid> {
+  (turn, butt) = @placement(hand, grip)
+  @model().map(piece => piece.moved(turn, butt))
+}
+
+// Returns a peg that stands for the prop when it's tested for bumping into somebody.
+pub fn Prop.core(self, hand: Vec, grip: Grip) -> Taper {
+  (turn, butt) = @placement(hand, grip)
+  Taper {
+    from: butt + turn.y * @bulk,
+    to: butt + turn.y * (@length - @bulk),
+    from_radius: @bulk,
+    to_radius: @bulk,
+  }
+}
