@@ -1,0 +1,88 @@
+// Black-and-white shapes on a square grid, and how alike two of them look.
+
+pub const side = 64
+
+// Row 0 is at the bottom, and bit 0 is on the left. `stray` counts cells that are off the grid.
+pub data Mask { rows: [u64; side] = [0; side], stray: u32 = 0 }
+
+pub type Place = Int where 0 <= it < side
+
+// This is in thousandths.
+pub type Likeness = Int where 0 <= it <= 1000
+
+pub fn Mask.has(self, column: Place, row: Place) -> Bool { ((@rows[row] >> column) & 1) == 1 }
+
+// Fills part of a row, from `first` to `last` inclusive.
+pub fn Mask.fill(edit self, row: Place, first: Place, last: Place) {
+  @rows[row] |= (u64.max_value() <<% first) & (u64.max_value() >> (side - 1 - last))
+}
+
+pub fn Mask.is_blank(self) -> Bool { @rows.all(row => row == 0) }
+
+fn Mask.grown(self) -> Mask {
+  var grown = Mask {}
+  for y, row in @rows {
+    grown.rows[y] =
+      row | (row <<% 1) | (row >> 1) | @rows[max(y - 1, 0)] | @rows[min(y + 1, side - 1)]
+  }
+
+  grown
+}
+
+fn cells_in_both(a: Mask, b: Mask) -> Int {
+  claim 0 <= result <= side * side
+  claim (result == 0) == every y in 0..side { (a.rows[y] & b.rows[y]) == 0 }
+
+  var count = 0
+  for row in 0..side {
+    invariant 0 <= count <= side * row
+    invariant (count == 0) == every y in 0..row { (a.rows[y] & b.rows[y]) == 0 }
+
+    count += (a.rows[row] & b.rows[row]).count_ones()
+  }
+
+  count
+}
+
+fn cells_outside(inner: Mask, outer: Mask) -> Int {
+  claim 0 <= result <= side * side
+  claim (result == 0) == every y in 0..side { (inner.rows[y] & ~outer.rows[y]) == 0 }
+
+  var count = 0
+  for row in 0..side {
+    invariant 0 <= count <= side * row
+    invariant (count == 0) == every y in 0..row { (inner.rows[y] & ~outer.rows[y]) == 0 }
+
+    count += (inner.rows[row] & ~outer.rows[row]).count_ones()
+  }
+
+  count
+}
+
+const worst_blemish = 5
+
+// This is the Dice overlap, except that a wrong cell counts once for each cell of its distance from
+// the other shape, up to `worst_blemish`. So an elbow or a missing antler outweighs a plump leg.
+pub fn likeness(shadow: Mask, thing: Mask) -> Likeness {
+  // A shadow that's nowhere on the thing scores nothing, and only an exact one scores full marks.
+  claim if every y in 0..side { (shadow.rows[y] & thing.rows[y]) == 0 } { result == 0 }
+  claim if result == 1000 {
+    shadow.stray == 0 and every y in 0..side { shadow.rows[y] == thing.rows[y] }
+  }
+
+  overlap = 2 * cells_in_both(shadow, thing)
+  if overlap == 0 { return 0 }
+  wrong = cells_outside(shadow, thing) + cells_outside(thing, shadow)
+  blemishes = wrong + distant_blemishes(shadow, thing) + worst_blemish * Int(shadow.stray)
+  1000 * overlap / (overlap + blemishes)
+}
+
+fn distant_blemishes(shadow: Mask, thing: Mask) -> Size {
+  var count = 0, near_shadow = shadow, near_thing = thing
+  for _ in 1..worst_blemish {
+    (near_shadow, near_thing) = (near_shadow.grown(), near_thing.grown())
+    count += cells_outside(shadow, near_thing) + cells_outside(thing, near_shadow)
+  }
+
+  count
+}
