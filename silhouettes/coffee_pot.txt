@@ -1,0 +1,28 @@
+.............##.................
+............####................
+.............##.................
+............####................
+...........######...............
+..........########..............
+..........########............##
+.........##########.........####
+.........##########........###..
+..#################........##...
+.##################.......###...
+.##......##########.......##....
+.##......##########.......##....
+.##......##########......###....
+##......############.....###....
+##......############.....##.....
+##......############...####.....
+.##.....############..####......
+..##....############.####.......
+...##...################........
+....##..###############.........
+.....#################..........
+......###############...........
+.......##############...........
+.......##############...........
+.......##############...........
+.......##############...........
+.......##############...........

@@ -1,0 +1,44 @@
+.............##.............
+.............##.............
+............####............
+............####............
+............####............
+...........######...........
+...........######...........
+..........########..........
+..........########..........
+.........##########.........
+.........##########.........
+........############........
+........############........
+.......##############.......
+.......##############.......
+..........########..........
+..........########..........
+.........##########.........
+........############........
+........############........
+.......##############.......
+......################......
+.....##################.....
+.....##################.....
+....####################....
+...######################...
+.........##########.........
+.........##########.........
+........############........
+.......##############.......
+......################......
+.....##################.....
+.....##################.....
+....####################....
+...######################...
+..########################..
+..########################..
+.##########################.
+############################
+............####............
+............####............
+............####............
+............####............
+............####............

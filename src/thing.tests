@@ -1,0 +1,23 @@
+expect name_from("../my.things/coffee_pot.txt") == "coffee pot"
+expect name_from("cat") == "cat"
+
+expect Thing("air", "") fails :blank
+expect Thing("air", "..\n  \n") fails :blank
+expect Thing("specks", "#" + ".".repeat(999) + "#") fails :too_faint
+
+test "margins and ragged rows make no difference" {
+  expect Thing("boot", "\n....\n..#\n..##...\n") == Thing("boot", "#.\n##")
+}
+
+test "a thing stands upright in the middle, and keeps its shape" {
+  boot = Thing("boot", "#.\n#.\n#.\n##").sizes[0]
+  for y in 0..side {
+    for x in 0..side {
+      expect boot.has(x, y) == ((25 <= x < 32 and y < 28) or (25 <= x < 39 and y < 7))
+    }
+  }
+}
+
+test "the village has the things that the spec names" {
+  expect village_things().map(thing => thing.name).has(each("signpost", "spruce", "reindeer"))
+}
