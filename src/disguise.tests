@@ -1,0 +1,43 @@
+import ./body { Arm, Grip, Pose }
+import ./gang
+
+fn child_at(seed: Int, spot: Vec) -> Figure {
+  looks = gang.gather(seed, 1)[0].child.looks
+  Figure { looks, pose: body.standing(looks.build, spot, 0.0) }
+}
+
+fn flaw_of(star: Figure) -> Flaw? { Disguise { star, help: :alone }.flaw() }
+
+test "any two children can stand alone, side by side, or one on the other" (a: Int, b: Int) {
+  help: Help =
+    each(:alone, :beside(child_at(b, vec(0.7, 0.0, 0.0))), :carrying(braced(child_at(b, origin))))
+  expect Disguise { star: child_at(a, origin), help }.flaw() is none
+}
+
+test "a child can't float, topple, knot their legs or wander off" {
+  child = child_at(1, origin)
+  pose = child.pose
+  expect flaw_of(child.posed(pose.shifted(up * 0.1))) == :out_of_reach
+  expect flaw_of(child.posed(Pose { ..pose, hips: vec(0.0, 0.5, -0.2) })) == :off_balance
+  expect flaw_of(child.posed(Pose { ..pose, feet: [pose.feet[1], pose.feet[0]] })) == :crossed_legs
+  expect flaw_of(child_at(1, vec(0.0, 0.0, -1.0))) == :out_of_the_lane
+}
+
+test "nothing goes through a body or the ground" {
+  var child = child_at(1, origin)
+  expect Disguise { star: child, help: :beside(child_at(2, vec(0.0, 0.0, 0.1))) }.flaw()
+    == :colliding
+  child.props[0] = :oar
+  child.pose.arms[0] = Arm { spread: 1.2, grip: Grip { tilt: 1.57 } }
+  expect flaw_of(child) == :colliding
+  child.pose.arms[0].grip.tilt = 3.14
+  expect flaw_of(child) == :underground
+  child.pose.arms[0].grip.tilt = 0.0
+  expect flaw_of(child) is none
+}
+
+test "a rider who leans far back topples the friend" {
+  var star = child_at(1, origin)
+  star.pose.lean = -1.2
+  expect Disguise { star, help: :carrying(braced(child_at(2, origin))) }.flaw() == :off_balance
+}

@@ -1,0 +1,99 @@
+// Finds a disguise by simulated annealing. Many short rehearsals start from different huddles, and
+// the best of them go on to longer ones.
+import math { pi }
+import parallel
+import random { Rng }
+import ./body
+import ./disguise { Disguise, Help, braced }
+import ./fidget { Fidget }
+import ./figure { Figure, Looks }
+import ./gang { Rival }
+import ./geometry { Vec, origin, vec }
+import ./mask
+import ./shadow
+import ./thing { Thing }
+
+// The search takes a time in proportion to this.
+pub type Effort = Int where 1 <= it <= 1000
+
+// `size` is an index into the thing's sizes.
+pub type Attempt { pub readonly disguise: Disguise, pub readonly size: Int, merit: Int }
+
+// `heat` is the loss of merit that's readily accepted at the start of the round.
+table Round | rehearsals: Int | steps: Int | heat: F64 {
+  auditions | 36              | 120        | 12.0
+  callbacks | 12              | 300        | 7.0
+  finals    | 4               | 800        | 3.5
+}
+
+// A prop or a friend has to add this much likeness to be worth bringing.
+const prop_cost = 5
+const friend_cost = 15
+
+pub fn find(rival: Rival, thing: Thing, effort: Effort, seed: u64) -> Attempt {
+  var rng = random.new(seed)
+  var attempts =
+    List.filled_by(Round.auditions.rehearsals, i => first_attempt(rival, thing, i, edit rng))
+  for round in Round.all {
+    seeds = List.filled_by(round.rehearsals, _ => rng.next())
+    attempts = parallel.filled_by(round.rehearsals, i => {
+      rehearse(attempts[i], thing, round.steps * effort, round.heat, seeds[i])
+    })
+
+    attempts.sort_by(attempt => -attempt.merit)
+  }
+
+  attempts[0]
+}
+
+fn first_attempt(rival: Rival, thing: Thing, number: Int, edit rng: Rng) -> Attempt {
+  spot = vec(0.6 * rng.float() - 0.3, 0.0, if rng.chance(0.5) { 0.3 } else { -0.3 })
+  help: Help = match number % 5 {
+    0 => :alone
+    1 | 2 => :carrying(braced(waiting(rival.friend.looks, origin, edit rng)))
+    else => :beside(waiting(rival.friend.looks, -spot, edit rng))
+  }
+
+  star = waiting(rival.child.looks, if help is :beside(_) { spot } else { origin }, edit rng)
+  attempt(Disguise { star, help }, thing, rng.below(thing.sizes.size), -F64.infinity())
+    else panic("children can always just stand there")
+}
+
+fn waiting(looks: Looks, spot: Vec, edit rng: Rng) -> Figure {
+  Figure { looks, pose: body.standing(looks.build, spot, F64(rng.below(3) - 1) * pi / 2.0) }
+}
+
+// Every Attempt is made here. It's none if it has less merit than `bar`, or couldn't be held.
+fn attempt(disguise: Disguise, thing: Thing, size: Int, bar: F64) -> Attempt? {
+  props = disguise.figures().flat_map(child => child.props.filter_map(held => held))
+  if props.any(held => props.count(other => other == held) > held.supply) { return none }
+  likeness = mask.likeness(try shadow.sketch(disguise.solids()), try thing.sizes.get(size))
+  merit = likeness - prop_cost * props.size - if disguise.help is :alone { 0 } else { friend_cost }
+  if F64(merit) < bar or disguise.flaw() is not none { return none }
+  Attempt { disguise, size, merit }
+}
+
+fn rehearse(start: Attempt, thing: Thing, steps: Int, heat: F64, seed: u64) -> Attempt {
+  var rng = random.new(seed), best = start, current = start
+  for step in 0..steps {
+    var fidget = Fidget(edit rng, 0.02 * F64(50.0).pow(rng.float()))
+    var disguise = current.disguise, size = current.size
+    match rng.below(30) {
+      0 => size += 2 * rng.below(2) - 1
+      1 => {
+        shift = fidget.step()
+        disguise = disguise.map((_, child) => child.posed(child.pose.shifted(shift)))
+      }
+      else => {
+        mover = if disguise.help is :alone { 0 } else { rng.below(2) }
+        disguise = disguise.map((i, child) => if i == mover { fidget.change(child) } else { child })
+      }
+    }
+
+    bar = F64(current.merit) + heat * F64(steps - step) / F64(steps) * rng.float().ln()
+    current = attempt(disguise, thing, size, bar) else continue
+    if current.merit > best.merit { best = current }
+  }
+
+  best
+}
