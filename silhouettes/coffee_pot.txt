@@ -1,28 +1,30 @@
-.............##.................
-............####................
-.............##.................
-............####................
-...........######...............
-..........########..............
-..........########............##
-.........##########.........####
-.........##########........###..
-..#################........##...
-.##################.......###...
-.##......##########.......##....
-.##......##########.......##....
-.##......##########......###....
-##......############.....###....
-##......############.....##.....
-##......############...####.....
-.##.....############..####......
-..##....############.####.......
-...##...################........
-....##..###############.........
-.....#################..........
-......###############...........
-.......##############...........
-.......##############...........
-.......##############...........
-.......##############...........
-.......##############...........
+..............##..................
+.............####.................
+.............####.................
+.............####.................
+............######................
+...........########...............
+...........########..............#
+..........##########...........###
+..........##########.........#####
+....################.........###..
+..##################........###...
+.#####....##########........###...
+.##......############.......##....
+.##......############.......##....
+.##......############......###....
+###......############......###....
+##.......############......##.....
+##.......############....####.....
+###......############...####......
+.###....##############.####.......
+..###...##################........
+...###..##################........
+....###.#################.........
+.....###################..........
+......#################...........
+........##############............
+.......################...........
+.......################...........
+.......################...........
+.......################...........

@@ -1,43 +1,41 @@
-................................##....
-.................#....#.........##....
-.................##..##.....#...#.....
-..................#..#......##.##.....
-..................####.......####.....
-...................##.........##......
-...................##.........##......
-....................#.........##..###.
-...............#######........#####...
-..................####........##......
-.....................##......##.......
-.....................##......##.......
-......................##....##........
-.......................##...##........
-........................##..#.........
-.........................####.........
-.........................#######......
-.........................#########....
-........................#############.
-........................##############
-........................##############
-.......................######....####.
-.......................#####..........
-......................######..........
-#.....................######..........
-###..................######...........
-.##########################...........
-..#########################...........
-...#######################............
-...#######################............
-...#######################............
-...#######################............
-...######################.............
-...######..........###.##.............
-...######..........###.###............
-...##..###.........###.###............
-..###..###.........###.###............
-..###..###.........##...##............
-..###..###.........##...##............
-..##...###.........##...##............
-..##....##.........##...###...........
-..##....##.........##....##...........
-..##....##.........##....##...........
+...............................##....
+...............................#.....
+.................#.............#.....
+.................#....#....#...#.##..
+..................#..##....##.####...
+..............###.#..#......#.##.....
+................####.#......#.#......
+...................###.......##......
+....................##.......#...##..
+....................##.......#.##....
+................###..#......###......
+...................####.....##.......
+......................#.....#........
+......................##.####........
+.......................########......
+.......................##########....
+.......................#############.
+.......................##############
+.......................##############
+......................######....####.
+......................#####..........
+.....................######..........
+.....................######..........
+....................######...........
+##..................######...........
+###.######################...........
+.########################............
+..#######################............
+..#######################............
+..#######################............
+..######################.............
+..######################.............
+..######..........###.###............
+..##..###.........###.###............
+.###..###.........###.###............
+.###..###.........##...##............
+.###..###.........##...##............
+.##...###.........##...##............
+.##....##.........##...###...........
+.##....##.........##....##...........
+.##....##.........##....##...........

@@ -1,44 +1,43 @@
-...............####..............
-...............####..............
-...............####..............
-...........####################..
-...........#####################.
-...........######################
-...........######################
-...........#####################.
-...........####################..
-...............####..............
-...............####..............
-...............####..............
-...............####..............
-...............####..............
-...##################............
-..###################............
-#####################............
-..###################............
-...##################............
-...............####..............
-...............####..............
-...............####..............
-...............####..............
-...............####..............
-...............####..............
-...............####..............
-...............####..............
-...............####..............
-...............####..............
-...............####..............
-...............####..............
-...............####..............
-...............####..............
-...............####..............
-...............####..............
-...............####..............
-...............####..............
-...............####..............
-...............####..............
-...............####..............
-...............####..............
-...............####..............
-..............######.............
-..............######.............
+.................##.................
+................####................
+...............######...............
+...............######...............
+...............######...............
+...............######...............
+...............######...............
+...............####################.
+...............#####################
+...............#####################
+...............####################.
+...............######...............
+...............######...............
+...............######...............
+...............######...............
+.####################...............
+#####################...............
+#####################...............
+.####################...............
+...............######...............
+...............######...............
+...............######...............
+...............######...............
+...............######...............
+...............######...............
+...............######...............
+...............######...............
+...............######...............
+...............######...............
+...............######...............
+...............######...............
+...............######...............
+...............######...............
+...............######...............
+...............######...............
+...............######...............
+...............######...............
+...............######...............
+...............######...............
+...............######...............
+...............######...............
+...............######...............
+...............######...............

@@ -1,43 +1,37 @@
-..#........................#..
-.###......................###.
-#####....................#####
-.#####..................#####.
-..#####................#####..
-...#####..............#####...
-....#####............#####....
-.....#####..........#####.....
-......####..........####......
-.......####........####.......
-.........###......###.........
-..........##########..........
-...........########...........
-............######............
-............######............
-............######............
-............######............
-...........########...........
-..........##########..........
-.........############.........
-.......####.######.####.......
-......####.########.####......
-.....#####.########.#####.....
-....#####..########..#####....
-...#####...########...#####...
-..#####....########....#####..
-.#####.....########.....#####.
-#####......########......#####
-.###......##########......###.
-..#.......##########.......#..
-..........##########..........
-..........##########..........
-..........##########..........
-..........##########..........
-..........##########..........
-..........##########..........
-.........############.........
-.........############.........
-.........############.........
-.........############.........
-.........############.........
-.........############.........
-.........############.........
+.##....................##.
+####..................####
+.####................####.
+.#####..............#####.
+..#####............#####..
+...#####..........#####...
+....#####........#####....
+.....####........####.....
+........##......##........
+.........########.........
+..........######..........
+..........######..........
+..........######..........
+..........######..........
+..........######..........
+.........########.........
+........##########........
+......###.######.###......
+.....####.######.####.....
+....####..######..####....
+...#####..######..#####...
+..#####..########..#####..
+.#####...########...#####.
+#####....########....#####
+.###.....########.....###.
+.........########.........
+.........########.........
+.........########.........
+........##########........
+........##########........
+........##########........
+........##########........
+........##########........
+........##########........
+........##########........
+........##########........
+.......############.......

@@ -61,6 +61,7 @@ fn seated(rider: Figure, carrier: Figure) -> Figure {
 
 pub type Flaw =
   | out_of_reach
+  | sprawled
   | crossed_legs
   | off_balance
   | colliding
@@ -97,6 +98,7 @@ fn stance_flaw(child: Figure, load: [Figure]) -> Flaw? {
     if (sole - on_ground(feet[side].at)).length() > 1e-6 { return :out_of_reach }
   }
 
+  if bones.hips.y < 0.62 * child.looks.build.leg() { return :sprawled }
   if (feet[0].at - feet[1].at).dot(geometry.about_y(child.pose.heading).x) < 0.08 {
     return :crossed_legs
   }

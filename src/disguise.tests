@@ -20,6 +20,7 @@ test "a child can't float, topple, knot their legs or wander off" {
   expect flaw_of(child.posed(pose.shifted(up * 0.1))) == :out_of_reach
   expect flaw_of(child.posed(Pose { ..pose, hips: vec(0.0, 0.5, -0.2) })) == :off_balance
   expect flaw_of(child.posed(Pose { ..pose, feet: [pose.feet[1], pose.feet[0]] })) == :crossed_legs
+  expect flaw_of(child.posed(Pose { ..pose, hips: up * 0.2 })) == :sprawled
   expect flaw_of(child_at(1, vec(0.0, 0.0, -1.0))) == :out_of_the_lane
 }
 

@@ -20,10 +20,10 @@ fn Fidget.nudge(edit self, edit joint: F64, low: F64, high: F64) {
 
 pub fn Fidget.step(edit self) -> Vec { vec(@rng.normal(), 0.0, @rng.normal()) * (0.2 * @size) }
 
-pub fn Fidget.change(edit self, child: Figure) -> Figure {
+pub fn Fidget.change(edit self, child: Figure, kit: [Prop]) -> Figure {
   var pose = child.pose, props = child.props
   side = @rng.below(2)
-  match @rng.below(14) {
+  match @rng.below(17) {
     0 => pose = pose.shifted(@step())
     1 => @turn(edit pose)
     2 | 3 => @bend(edit pose, child.looks.build)
@@ -32,12 +32,12 @@ pub fn Fidget.change(edit self, child: Figure) -> Figure {
       @nudge(edit pose.nod, -0.8, 0.6)
       @nudge(edit pose.look, -1.1, 1.1)
     }
-    7 => {
-      props[side] = Prop.all.get(@rng.below(Prop.all.size + 1))
-      @size = 1.0
+    7 | 8 => {
+      props[side] = kit.get(@rng.below(kit.size + 1))  // One choice is an empty hand.
+      if child.props[side] is none { @size = 1.0 }
       @aim(edit pose.arms[side].grip)
     }
-    8 | 9 if props[side] is not none => @aim(edit pose.arms[side].grip)
+    9..=11 if props[side] is not none => @aim(edit pose.arms[side].grip)
     else => @wave(edit pose.arms[side])
   }
 
@@ -77,7 +77,7 @@ fn Fidget.wave(edit self, edit arm: Arm) {
 
 fn Fidget.aim(edit self, edit grip: Grip) {
   @nudge(edit grip.tilt, -3.5, 3.5)
-  @nudge(edit grip.dip, -1.2, 1.2)
+  @nudge(edit grip.dip, -0.5, 0.5)
   @nudge(edit grip.roll, 0.0, pi)
   @nudge(edit grip.hold, 0.0, 1.0)
 }

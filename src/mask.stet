@@ -59,10 +59,12 @@ fn cells_outside(inner: Mask, outer: Mask) -> Int {
   count
 }
 
-const worst_blemish = 5
+// What a wrong cell costs, by how many cells it is from the other shape. A right one earns 4.
+const blemish_costs = [0, 1, 3, 6, 9, 12]
+const worst_blemish = 12
 
-// This is the Dice overlap, except that a wrong cell counts once for each cell of its distance from
-// the other shape, up to `worst_blemish`. So an elbow or a missing antler outweighs a plump leg.
+// Weighs the overlap against the blemishes, so that an elbow or a missing antler matters more than
+// a plump leg.
 pub fn likeness(shadow: Mask, thing: Mask) -> Likeness {
   // A shadow that's nowhere on the thing scores nothing, and only an exact one scores full marks.
   claim if every y in 0..side { (shadow.rows[y] & thing.rows[y]) == 0 } { result == 0 }
@@ -70,7 +72,7 @@ pub fn likeness(shadow: Mask, thing: Mask) -> Likeness {
     shadow.stray == 0 and every y in 0..side { shadow.rows[y] == thing.rows[y] }
   }
 
-  overlap = 2 * cells_in_both(shadow, thing)
+  overlap = 4 * cells_in_both(shadow, thing)
   if overlap == 0 { return 0 }
   wrong = cells_outside(shadow, thing) + cells_outside(thing, shadow)
   blemishes = wrong + distant_blemishes(shadow, thing) + worst_blemish * Int(shadow.stray)
@@ -79,9 +81,10 @@ pub fn likeness(shadow: Mask, thing: Mask) -> Likeness {
 
 fn distant_blemishes(shadow: Mask, thing: Mask) -> Size {
   var count = 0, near_shadow = shadow, near_thing = thing
-  for _ in 1..worst_blemish {
+  for distance in 2..blemish_costs.size {
     (near_shadow, near_thing) = (near_shadow.grown(), near_thing.grown())
-    count += cells_outside(shadow, near_thing) + cells_outside(thing, near_shadow)
+    cells = cells_outside(shadow, near_thing) + cells_outside(thing, near_shadow)
+    count += cells * (blemish_costs[distance] - blemish_costs[distance - 1])
   }
 
   count

@@ -7,11 +7,11 @@ fn square_with(cells: [(Place, Place)]) -> Mask {
 
 expect likeness(Mask {}, Mask {}) == 0
 
-// The square has 100 cells, so these are 200 out of 201, 203 and 205.
-expect likeness(square_with([(20, 15)]), square_with([])) == 995
+// The square has 100 cells, so these are 400 out of 401, 406 and 412.
+expect likeness(square_with([(20, 15)]), square_with([])) == 997
 expect likeness(square_with([(15, 7)]), square_with([])) == 985
-expect likeness(square_with([(63, 63)]), square_with([])) == 975
-expect likeness(Mask { ..square_with([]), stray: 1 }, square_with([])) == 975
+expect likeness(square_with([(63, 63)]), square_with([])) == 970
+expect likeness(Mask { ..square_with([]), stray: 1 }, square_with([])) == 970
 
 test "a shape is just like itself, and likeness goes both ways" (
   a: List<(Place, Place)>,

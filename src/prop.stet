@@ -1,4 +1,5 @@
-// Things that children borrow from the boathouse.
+// Things that children borrow from around the village.
+import math { pi }
 import ./body { Grip }
 import ./geometry { Turn, Vec, about_x, about_y, about_z, origin, up, vec }
 import ./picture { color }
@@ -11,9 +12,11 @@ pub table Prop | length: F64 | handle: F64 | bulk: F64 | supply: Int {
   bucket       | 0.36        | 0.0         | 0.1       | 1
   branch       | 0.58        | 0.1         | 0.03      | 2
   broom        | 1.15        | 0.65        | 0.035     | 1
+  picket       | 0.75        | 0.45        | 0.04      | 4
 }
 
 const walnut: Finish = :wood(color(0xa9744a), vec(1.0, 0.1, 0.0))
+const pine: Finish = :wood(color(0xc99a62), vec(1.0, 0.05, 0.0))
 const straw: Finish = :wood(color(0xe0bb62), vec(2.0, 0.0, 0.0))
 const tin: Finish = :paint(color(0xb4bec6))
 const hollow: Finish = :paint(color(0x5d6878))
@@ -36,6 +39,10 @@ fn Prop.model(self) -> List<Solid> {
       walnut.peg(up * 0.14, vec(0.17, 0.31, 0.0), 0.021, 0.015),
       walnut.peg(up * 0.25, vec(-0.15, 0.43, 0.0), 0.021, 0.015),
       walnut.peg(up * 0.36, vec(0.13, 0.51, 0.0), 0.019, 0.015),
+    ]
+    :picket => [
+      pine.block(up * 0.335, about_y(0.0), vec(0.07, 0.345, 0.013)),
+      pine.block(up * 0.68, about_z(pi / 4.0), vec(0.0495, 0.0495, 0.012)),
     ]
     :broom => [walnut.peg(origin, up * 0.8, 0.024, 0.024), straw.drum(up * 0.78, tip, 0.04, 0.11)]
   }

@@ -1,6 +1,6 @@
 // Finds a disguise by simulated annealing. Many short rehearsals start from different huddles, and
 // the best of them go on to longer ones.
-import math { pi }
+import math { pi, tau }
 import parallel
 import random { Rng }
 import ./body
@@ -8,7 +8,7 @@ import ./disguise { Disguise, Help, braced }
 import ./fidget { Fidget }
 import ./figure { Figure, Looks }
 import ./gang { Rival }
-import ./geometry { Vec, origin, vec }
+import ./geometry { Vec, about_y, origin }
 import ./mask
 import ./shadow
 import ./thing { Thing }
@@ -26,9 +26,19 @@ table Round | rehearsals: Int | steps: Int | heat: F64 {
   finals    | 4               | 800        | 3.5
 }
 
-// A prop or a friend has to add this much likeness to be worth bringing.
+// A prop has to add this much likeness to be worth bringing.
 const prop_cost = 5
-const friend_cost = 15
+
+// Small things are easier to match, but harder to recognize.
+const size_bonus = 6
+
+// A friend has to be worth bringing too. So does standing out of line with the grid, since that
+// child's shadow drifts as soon as the sun moves.
+fn child_cost(child: Figure) -> Int {
+  bones = child.skeleton()
+  drift = 70.0 * (bones.hips.z.abs() + bones.head.z.abs())
+  28 + (drift.to_int() else panic("a pose is finite"))
+}
 
 pub fn find(rival: Rival, thing: Thing, effort: Effort, seed: u64) -> Attempt {
   var rng = random.new(seed)
@@ -47,7 +57,7 @@ pub fn find(rival: Rival, thing: Thing, effort: Effort, seed: u64) -> Attempt {
 }
 
 fn first_attempt(rival: Rival, thing: Thing, number: Int, edit rng: Rng) -> Attempt {
-  spot = vec(0.6 * rng.float() - 0.3, 0.0, if rng.chance(0.5) { 0.3 } else { -0.3 })
+  spot = about_y(tau * rng.float()).x * 0.32
   help: Help = match number % 5 {
     0 => :alone
     1 | 2 => :carrying(braced(waiting(rival.friend.looks, origin, edit rng)))
@@ -65,10 +75,11 @@ fn waiting(looks: Looks, spot: Vec, edit rng: Rng) -> Figure {
 
 // Every Attempt is made here. It's none if it has less merit than `bar`, or couldn't be held.
 fn attempt(disguise: Disguise, thing: Thing, size: Int, bar: F64) -> Attempt? {
-  props = disguise.figures().flat_map(child => child.props.filter_map(held => held))
+  figures = disguise.figures()
+  props = figures.flat_map(child => child.props.filter_map(held => held))
   if props.any(held => props.count(other => other == held) > held.supply) { return none }
   likeness = mask.likeness(try shadow.sketch(disguise.solids()), try thing.sizes.get(size))
-  merit = likeness - prop_cost * props.size - if disguise.help is :alone { 0 } else { friend_cost }
+  merit = likeness + size_bonus * size - prop_cost * props.size - figures.sum(child_cost)
   if F64(merit) < bar or disguise.flaw() is not none { return none }
   Attempt { disguise, size, merit }
 }
@@ -86,7 +97,11 @@ fn rehearse(start: Attempt, thing: Thing, steps: Int, heat: F64, seed: u64) -> A
       }
       else => {
         mover = if disguise.help is :alone { 0 } else { rng.below(2) }
-        disguise = disguise.map((i, child) => if i == mover { fidget.change(child) } else { child })
+        disguise = disguise.map((i, child) => if i == mover {
+          fidget.change(child, thing.kit)
+        } else {
+          child
+        })
       }
     }
 

@@ -1,4 +1,5 @@
 import ./sun
+import ./prop
 
 test "even a brief search finds a spruce that children can hold" {
   spruce = thing.village_things().first_where(each => each.name == "spruce") else panic("no spruce")
@@ -11,7 +12,12 @@ test "even a brief search finds a spruce that children can hold" {
 }
 
 test "any gang has a place to start, and a rehearsal never ends worse" (seed: Int, number: u8) {
-  block = Thing { name: "block", sizes: [mask.Mask { rows: [0xff << 28; mask.side] }] }
+  block = Thing {
+    name: "block",
+    sizes: [mask.Mask { rows: [0xff << 28; mask.side] }],
+    kit: prop.Prop.all,
+  }
+
   var rng = random.new(seed)
   start = first_attempt(gang.gather(seed, 1)[0], block, number, edit rng)
   end = rehearse(start, block, 20, 10.0, rng.next())

@@ -1,24 +1,36 @@
 // The things that a shadow can pass for.
 import ./drawing { Drawing, Problem }
 import ./mask { Mask, side }
+import ./prop { Prop }
 
 // The children choose the size that suits them, so a thing comes in several, from the smallest.
-pub data Thing { name: Text, sizes: List<Mask> } where sizes.size > 0
+// `kit` has the props that they may choose from.
+pub data Thing { name: Text, sizes: List<Mask>, kit: List<Prop> } where sizes.size > 0
 
 // These are for a thing's longer side, in cells. It can't be much smaller than a child.
 const smallest = 28
 const largest = 58
 
 pub fn Thing.new(name: Str, file: [u8]) -> Thing {
+  in_sizes(name, cropped(drawing.parse(file)), smallest, largest, Prop.all)
+}
+
+// The village's own things are drawn at life size, a mark to a cell, and stay close to it.
+fn life_sized(name: Str, file: [u8], kit: [Prop]) -> Thing {
   rows = cropped(drawing.parse(file))
+  cells = max(rows.size, rows[0].size)
+  in_sizes(name, rows, cells - 2, cells + 4, kit)
+}
+
+fn in_sizes(name: Str, rows: Drawing, least: Int, most: Int, kit: [Prop]) -> Thing {
   var sizes = List<Mask>()
-  for cells in smallest..=largest by 2 {
+  for cells in least..=most by 2 {
     shape = fitted(rows, cells)
     if not shape.is_blank() { sizes.push(shape) }
   }
 
   if sizes.is_empty() { fail Problem.too_faint }
-  Thing { name, sizes }
+  Thing { name, sizes, kit }
 }
 
 // Returns the rectangle around all that's dark.
@@ -56,13 +68,26 @@ fn fitted(rows: Drawing, cells: Int) -> Mask {
   shape
 }
 
-const village_files = embed "../silhouettes/"
-
+// Every child knows what to fetch for each of these, but has to work out what to do with it.
 pub fn village_things() -> List<Thing> {
-  village_files.map(((file_name, file)) => {
-    Thing(name_from(file_name), file) catch _ { panic("the built-in silhouettes are readable") }
-  })
+  ([
+    life_sized("reindeer", reindeer_file, [:branch]),
+    life_sized("spruce", spruce_file, [:picket]),
+    life_sized("signpost", signpost_file, [:oar, :picket]),
+    life_sized("pump", pump_file, [:oar, :bucket]),
+    life_sized("windmill", windmill_file, [:oar, :picket, :broom]),
+    life_sized("coffee pot", coffee_pot_file, [:oar, :bucket, :broom]),
+  ]) catch _ {
+    panic("the built-in silhouettes are readable")
+  }
 }
+
+const reindeer_file: [u8] = embed "../silhouettes/reindeer.txt"
+const spruce_file: [u8] = embed "../silhouettes/spruce.txt"
+const signpost_file: [u8] = embed "../silhouettes/signpost.txt"
+const pump_file: [u8] = embed "../silhouettes/pump.txt"
+const windmill_file: [u8] = embed "../silhouettes/windmill.txt"
+const coffee_pot_file: [u8] = embed "../silhouettes/coffee_pot.txt"
 
 // Names a thing after its file.
 pub fn name_from(path: Str) -> Text {

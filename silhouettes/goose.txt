@@ -1,33 +1,0 @@
-....................#####.....
-...................#######....
-...................##########.
-....................##########
-....................##........
-....................###.......
-....................###.......
-....................###.......
-....................###.......
-....................###.......
-....................###.......
-....................###.......
-....................###.......
-...................####.......
-###...............#####.......
-.######...############........
-..####################........
-...###################........
-...##################.........
-....#################.........
-.....################.........
-......###############.........
-......###############.........
-.........###########..........
-..........##...###............
-..........##...##.............
-..........##...###............
-..........##....##............
-..........##....##............
-..........##....##............
-..........##....##............
-..........##....##............
-.........###....###...........
