@@ -1,0 +1,92 @@
+// The rivals hold their poses from midnight, while the sun moves on.
+import random
+import ./disguise { Disguise }
+import ./gang { Rival }
+import ./mask { Likeness, Mask }
+import ./search { Effort }
+import ./shadow
+import ./thing { Thing }
+
+// A shadow with less likeness than this doesn't fool a parent.
+pub const pass_mark = 700
+
+// By now the shadows are near the end of the wall, and the parents give up.
+pub const night_minutes = 180
+
+// `likenesses` has one for each minute of the night.
+pub data Entry {
+  rival: Rival,
+  thing_name: Text,
+  shape: Mask,
+  disguise: Disguise,
+  likenesses: List<Likeness>,
+}
+
+pub fn Entry.minutes_survived(self) -> Size {
+  // The shadow passed in every minute that's counted, and failed in the next.
+  claim result <= @likenesses.size
+  claim every minute in 0..result { @likenesses[minute] >= 700 }
+  claim result == @likenesses.size or @likenesses[result] < 700
+
+  @likenesses.find_where(likeness => likeness < pass_mark) else @likenesses.size
+}
+
+// Looking more like the thing never gets a child caught sooner.
+pub proof fn a_better_shadow_lasts_as_long(better: Entry, worse: Entry) {
+  require better.likenesses.size == worse.likenesses.size
+  require every minute, likeness in worse.likenesses { better.likenesses[minute] >= likeness }
+  claim better.minutes_survived() >= worse.minutes_survived()
+}
+
+pub fn Entry.is_caught(self) -> Bool { @minutes_survived() < @likenesses.size }
+
+// A tie goes to the better likeness over the whole night.
+fn ranked(entries: [Entry]) -> List<Entry> {
+  // Everybody is listed once, and never below a rival who was caught sooner.
+  claim is_permutation(result, entries)
+  claim every later in 0..result.size {
+    every earlier in 0..later {
+      result[earlier].minutes_survived() >= result[later].minutes_survived()
+    }
+  }
+
+  entries
+    .sorted_by(entry => -entry.likenesses.sum(likeness => Int(likeness)))
+    .sorted_by(entry => -entry.minutes_survived())
+}
+
+// The rivals take the things in turn. Returns them from the winner down.
+pub fn hold(rivals: [Rival], things: [Thing], effort: Effort, seed: Int) -> List<Entry> {
+  require things.size > 0
+
+  ranked(List.filled_by(rivals.size, i => {
+    var rng = random.stream(seed, i)
+    enter(rivals[i], things[i % things.size], effort, rng.next())
+  }))
+}
+
+fn enter(rival: Rival, thing: Thing, effort: Effort, seed: u64) -> Entry {
+  found = search.find(rival, thing, effort, seed)
+  judged(rival, thing.name, thing.sizes[found.size], found.disguise)
+}
+
+pub fn judged(rival: Rival, thing_name: Str, shape: Mask, disguise: Disguise) -> Entry {
+  solids = disguise.solids()
+  likenesses =
+    List.filled_by(night_minutes, minute => mask.likeness(shadow.cast(solids, minute), shape))
+  Entry { rival, thing_name, shape, disguise, likenesses }
+}
+
+pub fn clock(minute: Size) -> Text { "{(minute / 60).zero_pad(2)}:{(minute % 60).zero_pad(2)}" }
+
+pub fn Entry.fate(self) -> Text {
+  if @is_caught() { "caught at {clock(@minutes_survived())}" } else { "never caught" }
+}
+
+pub fn Entry.company(self) -> Text {
+  match @disguise.help {
+    :alone => "all alone"
+    :beside(_) => "with {@rival.friend.name}"
+    :carrying(_) => "on {@rival.friend.name}'s shoulders"
+  }
+}
