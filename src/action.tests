@@ -1,0 +1,73 @@
+import ./geometry { Vec, unit, vec }
+import ./samples
+
+// Returns how far apart the same piece is in two scenes, at the most.
+fn jump_between(a: Scene, b: Scene) -> F64 {
+  (before, after) = (Scene { ..a, dust: [] }.solids(), Scene { ..b, dust: [] }.solids())
+  expect before.size == after.size
+  var jump = 0.0
+  for i, piece in before {
+    jump = max(jump, (piece.shape.center() - after[i].shape.center()).length())
+  }
+
+  jump
+}
+
+// These are measured on the ground, and not from the sprite's anchor.
+fn heels_and_toes(scene: Scene) -> List<Vec> {
+  scene.figures.flat_map(figure => {
+    bones = figure.skeleton()
+    [bones.legs[0].end, bones.toes[0], bones.legs[1].end, bones.toes[1]].map(
+      at => at + vec(scene.travel, -figure.looks.build.ankle_height(), 0.0)
+    )
+  })
+}
+
+test "every loop ends where it began" (seed: u16, action: Action) {
+  if not action.loops { return }
+  entry = samples.entry(seed)
+  expect jump_between(action.scene(entry, 1.0 - 1e-9), action.scene(entry, 0.0)) < 1e-4
+  expect action.frames(entry, 4)[3] == action.scene(entry, 0.75)
+}
+
+test "each action leads into the next" (seed: u16) {
+  entry = samples.entry(seed)
+  chain: List<Action> = [:sprint, :skid, :snap]
+  for i in 1..chain.size {
+    expect jump_between(chain[i - 1].scene(entry, 1.0), chain[i].scene(entry, 0.0)) < 1e-6
+  }
+
+  expect jump_between(Action.snap.frames(entry, 5)[4], Scene { figures: entry.disguise.figures() })
+    < 1e-6
+}
+
+test "feet never sink, and only slide in the skid" (seed: u16, action: Action) {
+  entry = samples.entry(seed)
+  var before = heels_and_toes(action.scene(entry, 0.0)), planted = 0
+  for step in 1..=48 {
+    after = heels_and_toes(action.scene(entry, F64(step) / 48.0))
+    for i, at in after {
+      expect at.y > -1e-6
+      if action != :skid and at.y < 1e-3 and before[i].y < 1e-3 {
+        expect (at - before[i]).xz().length() < 1e-6
+        planted += 1
+      }
+    }
+
+    before = after
+  }
+
+  expect action == :skid or planted >= 40
+}
+
+test "no action changes anybody's proportions, or jerks" (seed: u16, action: Action, moment: u8) {
+  entry = samples.entry(seed)
+  t = F64(moment) / 256.0
+  scene = action.scene(entry, t)
+  expect scene.figures[0].looks == entry.rival.child.looks
+  if entry.disguise.friend() is not none {
+    expect scene.figures[1].looks == entry.rival.friend.looks
+  }
+
+  expect jump_between(scene, action.scene(entry, t + 1.0 / 256.0)) < 0.12
+}
