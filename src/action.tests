@@ -32,7 +32,7 @@ test "every loop ends where it began" (seed: u16, action: Action) {
 
 test "each action leads into the next" (seed: u16) {
   entry = samples.entry(seed)
-  chain: List<Action> = [:sprint, :skid, :snap]
+  chain: List<Action> = [:sprint, :skid, :snap, :wobble, :yawn]
   for i in 1..chain.size {
     expect jump_between(chain[i - 1].scene(entry, 1.0), chain[i].scene(entry, 0.0)) < 1e-6
   }

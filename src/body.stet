@@ -72,6 +72,17 @@ pub fn Pose.shifted(self, shift: Vec) -> Pose {
   pose
 }
 
+// Turns the whole body about its hips.
+pub fn Pose.facing(self, heading: F64) -> Pose {
+  var pose = Pose { ..self, heading }
+  for edit foot in pose.feet {
+    foot.at = @hips + about_y(heading - @heading).apply(foot.at - @hips)
+    foot.heading += heading - @heading
+  }
+
+  pose
+}
+
 pub fn Pose.torso(self) -> Turn {
   about_y(@heading).times(about_x(@lean)).times(about_z(@tilt))
 }

@@ -45,13 +45,9 @@ pub fn Fidget.change(edit self, child: Figure, kit: [Prop]) -> Figure {
 }
 
 fn Fidget.turn(edit self, edit pose: Pose) {
-  before = pose.heading
-  @nudge(edit pose.heading, -pi, pi)
-  turn = about_y(pose.heading - before)
-  for edit foot in pose.feet {
-    foot.at = pose.hips + turn.apply(foot.at - pose.hips)
-    foot.heading = pose.heading
-  }
+  var heading = pose.heading
+  @nudge(edit heading, -pi, pi)
+  pose = pose.facing(heading)
 }
 
 fn Fidget.bend(edit self, edit pose: Pose, build: body.Build) {
