@@ -32,6 +32,8 @@ pub data Child { name: Text, looks: Looks }
 // The friend doesn't compete, and only comes out if the disguise needs them.
 pub data Rival { child: Child, temper: Temper, friend: Child }
 
+pub fn Rival.title(self) -> Text { "{@child.name} {@temper.title}" }
+
 pub const parent = Looks {
   build: Build { leg_bone: 0.45, arm_bone: 0.32, spine: 0.64, girth: 0.15, head: 0.14 },
   hat: :pointed_cap,

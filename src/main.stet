@@ -1,32 +1,59 @@
-// The command: reads its options, and saves the pictures.
+// The command: reads its options and silhouettes, holds the contest, and saves the pictures.
 import cli
 import io
-import ./camera { Camera }
-import ./geometry { origin }
-import ./picture { point }
-import ./render
-import ./scenery
-import ./sun
+import printf
+import system
+import ./contest { Entry }
+import ./drawing
+import ./gang { GangSize }
+import ./results
+import ./search { Effort }
+import ./thing { Thing }
 
-// Makes sprite sheets of children whose shadows pass for village things.
-data Options { folder: cli.File }
+// Makes sprite sheets of children whose shadows pass for village things, and saves them in FOLDER.
+data Options {
+  folder: cli.File,
+  seed: Int = 1,               // chooses the children and their luck
+  gang: GangSize = 5,          // how many rivals there are
+  silhouette: List<cli.File>,  // a shape to attempt, as text or a PBM, PGM or PPM
+  effort: Effort = 50,         // how long to search for poses
+}
 
 Options is cli.Cli { folder as "FOLDER" }
 
-fn save_all(options: Options) {
+type BadSilhouette { message: Text }
+
+fn read_thing(file: cli.File) -> Thing {
+  Thing(thing.name_from(file.text()), io.read(file.path())) catch e {
+    message = match e {
+      drawing.Problem(problem) => "{file.text()}: {problem.message}"
+      io.Error(error) => "{error.unquoted()}"
+    }
+
+    fail BadSilhouette { message }
+  }
+}
+
+fn save(folder: Path, name: Str, contents: [u8]) {
+  io.save("{folder}/{name}", contents, durable: false)
+}
+
+fn make_everything(options: Options, things: [Thing]) {
   folder = options.folder.path()
   io.make_folders(folder)
-  solids = scenery.house() + scenery.spruce(origin, 2.0)
-  view = Camera(36.0, 18.0, 100.0).view(point(-2, -1), point(8, 5))
-  io.save(
-    "{folder}/village.ppm",
-    render.photograph(solids, sun.direction(sun.midnight), view).to_ppm(),
-    durable: false,
-  )
+  entries =
+    contest.hold(gang.gather(options.seed, options.gang), things, options.effort, options.seed)
+  save(folder, "results.ppm", results.sheet(entries, options.seed).to_ppm())
+  for line in results.summary(entries) { Console.print(printf.replace_control_chars(line)) }
 }
 
 fn main() -> u8 {
   options = cli.read<Options>("shadows") catch e { return cli.report(e) }
-  save_all(options) catch e { return io.report(3, "shadows: {e}") }
+  supplied = options.silhouette.map(file => read_thing(file)) catch e {
+    return io.report(1, "shadows: {system.unquoted_line(e.message)}")
+  }
+
+  things = if supplied.is_empty() { thing.village_things() } else { supplied }
+  make_everything(options, things) catch e { return io.report(3, "shadows: {e}") }
   0
 }

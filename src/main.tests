@@ -1,5 +1,5 @@
 // These tests run the real main on a simulated machine.
-import server/scenarios { run_command }
+import server/scenarios { CommandResult, read_file_bytes, run_command, write_file }
 
 fn with_tool(scene: fn()) {
   scenarios.run(main, autostart: false, files: [("taken", "")], scene)
@@ -9,6 +9,33 @@ test "a wrong command line exits with 2, and a folder that can't be made with 3"
   with_tool(() => {
     expect run_command("--help").stdout.contains("usage")
     expect run_command("").exit_code == 2
+    expect run_command("night --gang 0").exit_code == 2
     expect run_command("taken").exit_code == 3
+  })
+}
+
+const quickly = "--effort 1 --gang 2"
+
+test "the rivals attempt a silhouette that's supplied" with scenarios {
+  set_time_limit(120s)
+  with_tool(() => {
+    write_file("flag_pole.txt", "####\n####\n#\n#\n#\n#\n#\n")
+    run = run_command("night --silhouette flag_pole.txt {quickly}")
+    expect run.exit_code == 0 and run.stderr == ""
+    expect run.stdout.lines().map(line => line.first_bytes(3)) == ["1. ", "2. "]
+    expect run.stdout.count(": flag pole, ") == 2
+    expect read_file_bytes("night/results.ppm") is some(sheet) and sheet.starts_with("P6\n")
+  })
+}
+
+test "a bad silhouette is explained" with scenarios {
+  with_tool(() => {
+    expect run_command("night --silhouette taken") == CommandResult {
+      exit_code: 1,
+      stderr: "shadows: taken: the silhouette has nothing dark in it\n",
+    }
+
+    expect run_command("night --silhouette lost")
+      == CommandResult { exit_code: 1, stderr: "shadows: lost: no such file or folder\n" }
   })
 }

@@ -2,5 +2,5 @@
 # Runs the built program, $PROGRAM, in an empty folder.
 set -e
 
-"$PROGRAM" night
-test "$(head -c 2 night/village.ppm)" = P6
+"$PROGRAM" night --effort 1
+test "$(head -c 2 night/results.ppm)" = P6
