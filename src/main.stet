@@ -1,22 +1,28 @@
 // The command: reads its options and silhouettes, holds the contest, and saves the pictures.
 import cli
 import io
+import json
 import printf
 import system
+import ./action { Action, FrameCount }
 import ./contest { Entry }
 import ./drawing
 import ./gang { GangSize }
 import ./results
 import ./search { Effort }
+import ./sprites { DirectionCount, Layout, Scale }
 import ./thing { Thing }
 
 // Makes sprite sheets of children whose shadows pass for village things, and saves them in FOLDER.
 data Options {
   folder: cli.File,
-  seed: Int = 1,               // chooses the children and their luck
-  gang: GangSize = 5,          // how many rivals there are
-  silhouette: List<cli.File>,  // a shape to attempt, as text or a PBM, PGM or PPM
-  effort: Effort = 50,         // how long to search for poses
+  seed: Int = 1,                   // chooses the children and their luck
+  gang: GangSize = 5,              // how many rivals there are
+  silhouette: List<cli.File>,      // a shape to attempt, as text or a PBM, PGM or PPM
+  effort: Effort = 50,             // how long to search for poses
+  frames: FrameCount = 8,          // columns in a sprite sheet
+  directions: DirectionCount = 4,  // rows in a sprite sheet
+  scale: Scale = 64,               // a sprite's pixels to a meter
 }
 
 Options is cli.Cli { folder as "FOLDER" }
@@ -38,12 +44,28 @@ fn save(folder: Path, name: Str, contents: [u8]) {
   io.save("{folder}/{name}", contents, durable: false)
 }
 
+fn save_sprites(folder: Path, entries: [Entry], layout: Layout) {
+  io.make_folders(folder)
+  var guides = List<sprites.Guide>()
+  for entry in entries {
+    for action in Action.all {
+      sheet = sprites.sheet(entry, action, layout)
+      save(folder, sheet.guide.file, sheet.picture.to_ppm())
+      guides.push(sheet.guide)
+    }
+  }
+
+  save(folder, "sheets.json", json.pretty(json.encode(guides)) + "\n")
+}
+
 fn make_everything(options: Options, things: [Thing]) {
   folder = options.folder.path()
   io.make_folders(folder)
   entries =
     contest.hold(gang.gather(options.seed, options.gang), things, options.effort, options.seed)
   save(folder, "results.ppm", results.sheet(entries, options.seed).to_ppm())
+  layout = Layout { frames: options.frames, directions: options.directions, scale: options.scale }
+  save_sprites("{folder}/sprites", entries, layout)
   for line in results.summary(entries) { Console.print(printf.replace_control_chars(line)) }
 }
 

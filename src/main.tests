@@ -14,7 +14,7 @@ test "a wrong command line exits with 2, and a folder that can't be made with 3"
   })
 }
 
-const quickly = "--effort 1 --gang 2"
+const quickly = "--effort 1 --gang 2 --frames 2 --directions 1 --scale 8"
 
 test "the rivals attempt a silhouette that's supplied" with scenarios {
   set_time_limit(120s)
@@ -24,6 +24,7 @@ test "the rivals attempt a silhouette that's supplied" with scenarios {
     expect run.exit_code == 0 and run.stderr == ""
     expect run.stdout.lines().map(line => line.first_bytes(3)) == ["1. ", "2. "]
     expect run.stdout.count(": flag pole, ") == 2
+    expect read_file_bytes("night/sprites/sheets.json")?.utf8_lossy().count(".ppm") == 2 * 7
     expect read_file_bytes("night/results.ppm") is some(sheet) and sheet.starts_with("P6\n")
   })
 }
