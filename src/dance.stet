@@ -27,7 +27,8 @@ pub fn dance(entry: Entry, t: F64) -> Scene {
   Scene { figures }
 }
 
-fn backflip(take pose: Pose, t: F64) -> Pose {
+fn backflip(standing: Pose, t: F64) -> Pose {
+  var pose = standing
   flight = progress(t, takeoff, landing)
   (spin, tuck) = (tau * ease(flight), arc(flight))
   pose.lean = 0.4 * tuck - spin
@@ -40,7 +41,8 @@ fn backflip(take pose: Pose, t: F64) -> Pose {
   hop(pose, 0.6, t, takeoff, landing)
 }
 
-fn twirl(take pose: Pose, t: F64) -> Pose {
+fn twirl(standing: Pose, t: F64) -> Pose {
+  var pose = standing
   spin = tau * ease(progress(t, takeoff, landing))
   pose = pose.facing(pose.heading + spin)
   pose.sleepy = 1.0
@@ -52,7 +54,8 @@ fn twirl(take pose: Pose, t: F64) -> Pose {
   hop(pose, 0.25, t, takeoff, landing)
 }
 
-fn stomp(take pose: Pose, t: F64) -> Pose {
+fn stomp(standing: Pose, t: F64) -> Pose {
+  var pose = standing
   pose.hips.y -= 0.05 + 0.03 * wave(2.0 * t)
   (pose.tilt, pose.look, pose.mouth) = (0.3 * wave(t), 0.5 * wave(t), 0.8)
   for side, out in outward {
@@ -64,7 +67,8 @@ fn stomp(take pose: Pose, t: F64) -> Pose {
   pose
 }
 
-fn star_jump(take pose: Pose, t: F64) -> Pose {
+fn star_jump(standing: Pose, t: F64) -> Pose {
+  var pose = standing
   spread = arc(progress(t, takeoff, landing))
   (pose.nod, pose.mouth) = (-0.3 * spread, spread)
   for side, out in outward {
@@ -75,7 +79,8 @@ fn star_jump(take pose: Pose, t: F64) -> Pose {
   hop(pose, 0.35, t, takeoff, landing)
 }
 
-fn bow(take pose: Pose, t: F64) -> Pose {
+fn bow(standing: Pose, t: F64) -> Pose {
+  var pose = standing
   depth = ease(arc(t))
   pose.hips.x -= 0.1 * depth
   (pose.lean, pose.sleepy) = (0.95 * depth, depth)

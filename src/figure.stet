@@ -1,18 +1,17 @@
-// Dresses a skeleton in basswood.
+// Dresses a skeleton in wood.
 import ./body { Build, Pose, Skeleton, outward }
 import ./geometry { Vec, unit, vec }
 import ./picture { Color, color }
 import ./prop { Prop }
 import ./solid { Finish, Solid }
 
-const basswood = color(0xf2d3a0)
-const joint_wood = color(0xd9ab70)
+const joint_stain = color(0xe5cfb3)
 const hair_wood = color(0xb5804e)
 const burnt: Finish = :paint(color(0x4a3020))
 
 pub type Hat = pointed_cap | bobble_hat | pigtails | bun | sun_hat
 
-pub data Looks { build: Build, hat: Hat, paint: Color, has_smock: Bool }
+pub data Looks { build: Build, hat: Hat, wood: Color, paint: Color, has_smock: Bool }
 
 // `props` has what each hand holds.
 pub data Figure { looks: Looks, pose: Pose, props: [Prop?; 2] = [none, none] }
@@ -25,10 +24,10 @@ pub fn Figure.solids(self) -> List<Solid> {
   bones = @skeleton()
   var solids = List<Solid>()
   add_trunk(edit solids, bones, @looks)
-  add_face(edit solids, bones, @looks.build.head, @pose)
+  add_face(edit solids, bones, @looks, @pose)
   add_hat(edit solids, bones, @looks)
   for side in 0..2 {
-    add_limbs(edit solids, bones, side, @looks.build.girth)
+    add_limbs(edit solids, bones, side, @looks)
     if @props[side] is some(held) {
       solids.append(held.solids(bones.arms[side].end, @pose.arms[side].grip))
     }
@@ -39,7 +38,7 @@ pub fn Figure.solids(self) -> List<Solid> {
 
 fn add_trunk(edit solids: List<Solid>, bones: Skeleton, looks: Looks) {
   (girth, spine) = (looks.build.girth, bones.torso.y)
-  wood: Finish = :wood(basswood, unit(bones.torso.x + bones.torso.z))
+  wood: Finish = :wood(looks.wood, unit(bones.torso.x + bones.torso.z))
   paint: Finish = :paint(looks.paint)
   chest = bones.neck - spine * girth
   solids.extend([
@@ -57,9 +56,10 @@ fn add_trunk(edit solids: List<Solid>, bones: Skeleton, looks: Looks) {
   }
 }
 
-fn add_limbs(edit solids: List<Solid>, bones: Skeleton, side: Int, girth: F64) {
-  wood: Finish = :wood(basswood, bones.torso.x)
-  joint: Finish = :paint(joint_wood)
+fn add_limbs(edit solids: List<Solid>, bones: Skeleton, side: Int, looks: Looks) {
+  girth = looks.build.girth
+  wood: Finish = :wood(looks.wood, bones.torso.x)
+  joint: Finish = :paint(looks.wood * joint_stain)
   (arm, leg) = (bones.arms[side], bones.legs[side])
   solids.extend([
     wood.peg(arm.root, arm.joint, 0.4 * girth, 0.33 * girth),
@@ -78,8 +78,9 @@ fn on_head(bones: Skeleton, radius: F64, offset: Vec) -> Vec {
   bones.head + bones.face.apply(offset * radius)
 }
 
-fn add_face(edit solids: List<Solid>, bones: Skeleton, radius: F64, pose: Pose) {
-  wood: Finish = :wood(basswood, unit(bones.face.x + bones.face.z))
+fn add_face(edit solids: List<Solid>, bones: Skeleton, looks: Looks, pose: Pose) {
+  radius = looks.build.head
+  wood: Finish = :wood(looks.wood, unit(bones.face.x + bones.face.z))
   solids.push(wood.ball(bones.head, radius))
   solids.push(wood.ball(on_head(bones, radius, vec(0.0, -0.15, 0.98)), 0.17 * radius))
   for out in outward {

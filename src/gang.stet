@@ -16,6 +16,9 @@ const paints = [
   0xef7327, 0x86a52c, 0x8c2f3f, 0x3d4a8c, 0x4b4f55, 0x62c7a5,
 ]
 
+const basswood = color(0xf2d3a0)
+const walnut = color(0xa87a58)
+
 pub type GangSize = Int where 1 <= it <= 12
 
 // `dash` is how far they lean into a sprint, and `wobble` is how much they sway in a pose.
@@ -37,6 +40,7 @@ pub fn Rival.title(self) -> Text { "{@child.name} {@temper.title}" }
 pub const parent = Looks {
   build: Build { leg_bone: 0.45, arm_bone: 0.32, spine: 0.64, girth: 0.15, head: 0.14 },
   hat: :pointed_cap,
+  wood: walnut,
   paint: color(0x5d6f9a),
   has_smock: true,
 }
@@ -67,6 +71,7 @@ fn any_looks(edit rng: Rng, paint: Int) -> Looks {
   Looks {
     build,
     hat: Hat.all[rng.below(Hat.all.size)],
+    wood: basswood,
     paint: color(paint),
     has_smock: rng.chance(0.5),
   }

@@ -25,6 +25,7 @@ pub fn sprint(entry: Entry, t: F64) -> Scene {
     stride: 3.0 * entry.rival.child.looks.build.leg(),
     contact: 0.3,
     lift: 0.27,
+    bob: 0.055,
     arm_swing: 1.0,
   }
 

@@ -43,14 +43,14 @@ pub data Gait {
   stride: F64,   // A loop of two steps covers this distance.
   contact: F64,  // Each foot is on the ground for this share of the loop.
   lift: F64,
+  bob: F64,  // The hips dip by this share of a leg over a planted foot. A walker's rise instead.
   arm_swing: F64,
 }
 
 // Takes a figure who is `ready`. A foot on the ground goes backward at just the speed of travel.
 pub fn Gait.pose(self, figure: Figure, t: F64) -> Pose {
   var pose = figure.pose
-  pose.hips.y -= figure.looks.build.leg()
-    * (0.06 + 0.2 * @lift * (2.0 * tau * (t - @contact / 2.0)).cos())
+  pose.hips.y -= figure.looks.build.leg() * (0.06 + @bob * (2.0 * tau * (t - @contact / 2.0)).cos())
   for side in 0..2 {
     phase = (t + F64(side) / 2.0).floor_mod(1.0)
     swing = progress(phase, @contact, 1.0)

@@ -57,7 +57,7 @@ fn yawning(held: Pose, stretch: F64) -> Pose {
   pose
 }
 
-const plod = Gait { stride: 1.05, contact: 0.6, lift: 0.09, arm_swing: 0.3 }
+const plod = Gait { stride: 1.05, contact: 0.6, lift: 0.09, bob: -0.035, arm_swing: 0.3 }
 
 // The parent tucks one child under each arm, and a spare hand takes away a prop.
 pub fn carried(entry: Entry, t: F64) -> Scene {
