@@ -11,7 +11,9 @@ import ./gang { GangSize }
 import ./results
 import ./search { Effort }
 import ./sprites { DirectionCount, Layout, Scale }
+import ./story
 import ./thing { Thing }
+import ./village
 
 // Makes sprite sheets of children whose shadows pass for village things, and saves them in FOLDER.
 data Options {
@@ -64,6 +66,11 @@ fn make_everything(options: Options, things: [Thing]) {
   entries =
     contest.hold(gang.gather(options.seed, options.gang), things, options.effort, options.seed)
   save(folder, "results.ppm", results.sheet(entries, options.seed).to_ppm())
+  save(folder, "village.ppm", village.sheet(entries).to_ppm())
+  for entry in entries {
+    save(folder, "{entry.rival.child.name.lower_ascii()}.ppm", story.sheet(entry).to_ppm())
+  }
+
   layout = Layout { frames: options.frames, directions: options.directions, scale: options.scale }
   save_sprites("{folder}/sprites", entries, layout)
   for line in results.summary(entries) { Console.print(printf.replace_control_chars(line)) }
