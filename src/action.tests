@@ -42,7 +42,28 @@ test "each action leads into the next" (seed: u16) {
 }
 
 test "feet never sink, and only slide in the skid" (seed: u16, action: Action) {
-  entry = samples.entry(seed)
+  check_feet(samples.entry(seed), action)
+}
+
+test "nor do they slide in the widest stance that can be held" (seed: u16, action: Action) {
+  var entry = samples.entry(seed)
+  entry.rival.temper = :fidget
+  for step in 0..60 {
+    wider = entry.disguise.map((i, child) => {
+      var pose = child.pose
+      apart = unit(pose.feet[0].at - pose.feet[1].at) * 0.02
+      pose.feet[0].at += apart
+      pose.feet[1].at -= apart
+      if i == step % 2 { child.posed(pose) } else { child }
+    })
+
+    if wider.flaw() is none { entry.disguise = wider }
+  }
+
+  check_feet(entry, action)
+}
+
+fn check_feet(entry: Entry, action: Action) {
   var before = heels_and_toes(action.scene(entry, 0.0)), planted = 0
   for step in 1..=48 {
     after = heels_and_toes(action.scene(entry, F64(step) / 48.0))

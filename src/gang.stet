@@ -23,11 +23,11 @@ pub type GangSize = Int where 1 <= it <= 12
 
 // `dash` is how far they lean into a sprint, and `wobble` is how much they sway in a pose.
 pub table Temper | title: Str      | dash: F64 | wobble: F64 {
-  daredevil      | "the daredevil" | 0.5       | 0.09
-  dreamer        | "the dreamer"   | 0.1       | 0.07
-  fidget         | "the fidget"    | 0.3       | 0.14
-  show_off       | "the show-off"  | -0.12     | 0.08
-  stoic          | "the stoic"     | 0.2       | 0.04
+  daredevil      | "the daredevil" | 0.5       | 0.14
+  dreamer        | "the dreamer"   | 0.1       | 0.11
+  fidget         | "the fidget"    | 0.3       | 0.18
+  show_off       | "the show-off"  | -0.12     | 0.12
+  stoic          | "the stoic"     | 0.2       | 0.07
 }
 
 pub data Child { name: Text, looks: Looks }

@@ -14,9 +14,12 @@ fn on_their_marks(disguise: Disguise) -> List<Figure> {
   [star, friend] =
     figures else return figures.map(child => ready(child, on_ground(child.pose.hips)))
   lane = if star.pose.hips.z >= friend.pose.hips.z { 0.48 } else { -0.48 }
+
+  // If they ran abreast, one would be lost in the other's shadow.
+  lag = if (star.pose.hips.x - friend.pose.hips.x).abs() < 0.3 { 0.5 } else { 0.0 }
   [
     ready(star, vec(star.pose.hips.x, 0.0, lane)),
-    ready(friend, vec(friend.pose.hips.x, 0.0, -lane)),
+    ready(friend, vec(friend.pose.hips.x - lag, 0.0, -lane)),
   ]
 }
 

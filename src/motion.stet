@@ -30,7 +30,7 @@ pub fn ready(figure: Figure, spot: Vec) -> Figure {
     grip = if figure.props[side] == :bucket {
       Grip { tilt: 2.9 }
     } else {
-      Grip { tilt: 0.3, dip: -0.2 * out, hold: 0.25 }
+      Grip { tilt: -0.25, dip: -0.25 * out, roll: 1.0, hold: 0.1 }
     }
 
     pose.arms[side] = Arm { spread: 0.35, bend: 0.6, grip }

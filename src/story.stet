@@ -13,7 +13,7 @@ const frames = 8
 const gap = 6
 
 pub fn sheet(entry: Entry) -> Picture {
-  view = plate.lane_camera(68.0).view(vec2(-1.7, -0.5), vec2(2.3, 2.6))
+  view = plate.lane_camera(76.0).view(vec2(-1.9, -0.5), vec2(2.5, 2.7))
   row_height = view.height + 36
   var page = plate.titled(
     frames * (view.width + gap) - gap,
@@ -40,7 +40,7 @@ pub fn sheet(entry: Entry) -> Picture {
 fn staged(entry: Entry, action: Action) -> List<List<Solid>> {
   distance = action.scene(entry, 1.0).travel
   start = if action.loops { -distance / 2.0 } else { -distance }
-  turn = about_y(if action is :dance { -0.7 } else { 0.0 })  // Dancers face their audience.
+  turn = about_y(if action is :dance { -1.25 } else { 0.0 })  // Dancers face their audience.
   action.frames(entry, frames).map(scene => {
     scene.solids().map(piece => piece.moved(turn, vec(start + scene.travel, 0.0, 0.0)))
   })

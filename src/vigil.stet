@@ -14,7 +14,7 @@ pub fn wobble(entry: Entry, t: F64) -> Scene {
     sway = size * (wave(t - 0.1 * F64(i)) + wave(0.1 * F64(i)))
     tremble = size * wave(2.0 * t)
     var pose = child.pose
-    pose.hips.x += 0.2 * sway
+    pose.hips.x += 0.12 * sway
     pose.tilt += sway
     pose.lean += 0.4 * tremble
     for side, out in outward {
@@ -51,7 +51,8 @@ fn yawning(held: Pose, stretch: F64) -> Pose {
   }
 
   for edit arm in pose.arms {
-    arm += (Arm { swing: 2.9, spread: 0.7, bend: 0.4, grip: arm.grip } - arm) * stretch
+    grip = body.Grip { ..arm.grip, tilt: 0.6 * arm.grip.tilt + 0.5 * arm.grip.tilt.sign() }
+    arm += (Arm { swing: 2.9, spread: 1.0, bend: 0.3, grip } - arm) * stretch
   }
 
   pose
