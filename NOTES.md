@@ -11,3 +11,15 @@
 4. A disguise is one that children could hold: balanced, above the ground, and with nobody inside anybody else.
 5. A disguise survives until the first minute that it fails, and nobody ranks below a rival who was caught sooner.
 6. The same seed and options always give the same pictures.
+
+## Other rules
+- The sun circles at 15° an hour, and is 4° high at midnight. A disguise that lasts until 03:00 is never caught.
+- The parents' eyes follow a shadow as it slides along the wall and sinks over its foot, so only a change of shape counts against it.
+- A tie in survival goes to the better likeness over the whole night.
+- The grids in sprites/ are lit by the 18:00 sun, so that each whole shadow fits in its cell. The disguises only read on the wall, in the other sheets.
+- Rivals take the things in turn, starting with the reindeer, the spruce and the signpost. Supplied silhouettes replace those, and there can't be more of them than rivals.
+- Each village thing has a few props to choose from, and a supplied one has them all.
+- A supplied silhouette is cropped, stood on the ground and scaled to between 1.1 and 2.3 m. A text mark is square, and `X`, `x`, `*` and `@` are dark too.
+- There are at most 12 rivals, each with a color and a friend of their own.
+- Sheets are lettered in ASCII capitals. Any other character of a silhouette's name is shown as `?`.
+- A run replaces files of the same names in its folder, and leaves the others.

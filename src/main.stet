@@ -25,7 +25,7 @@ data Options {
   frames: FrameCount = 8,          // columns in a sprite sheet
   directions: DirectionCount = 4,  // rows in a sprite sheet
   scale: Scale = 64,               // a sprite's pixels to a meter
-}
+} where silhouette.size <= gang, "each --silhouette needs a rival, so raise --gang"
 
 Options is cli.Cli { folder as "FOLDER" }
 

@@ -10,6 +10,7 @@ test "a wrong command line exits with 2, and a folder that can't be made with 3"
     expect run_command("--help").stdout.contains("usage")
     expect run_command("").exit_code == 2
     expect run_command("night --gang 0").exit_code == 2
+    expect run_command("night --gang 1 --silhouette a --silhouette b").exit_code == 2
     expect run_command("taken").exit_code == 3
   })
 }

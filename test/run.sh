@@ -2,5 +2,29 @@
 # Runs the built program, $PROGRAM, in an empty folder.
 set -e
 
-"$PROGRAM" night --effort 1
-test "$(head -c 2 night/results.ppm)" = P6
+small="--gang 1 --effort 2 --frames 3 --directions 2 --scale 16"
+
+# The same seed gives the same files, and another seed doesn't.
+"$PROGRAM" first --seed 7 $small > first.txt
+"$PROGRAM" again --seed 7 $small > again.txt
+"$PROGRAM" other --seed 8 $small > other.txt
+diff -r first again
+diff first.txt again.txt
+if cmp -s first/village.ppm other/village.ppm; then exit 1; fi
+
+# There are the results, the village, a story and seven sprite sheets, and each is a whole PPM.
+set -- first/*.ppm first/sprites/*.ppm
+test $# = 10
+for sheet; do
+  test "$(head -n 1 "$sheet")" = P6
+  size=$(head -n 2 "$sheet" | tail -n 1)
+  header=$(head -n 3 "$sheet" | wc -c)
+  test $((header + 3 * ${size% *} * ${size#* })) -eq "$(wc -c < "$sheet")"
+done
+
+# With a real search, the spec's three things each fool the parents for at least half an hour.
+"$PROGRAM" real --gang 3 --effort 25 --frames 2 --directions 1 --scale 8 > real.txt
+for thing in reindeer spruce signpost; do
+  grep -Eq ": $thing, .*(never caught|at 00:[345]|at 0[12]:)" real.txt
+done
+grep -q "shoulders" real.txt
