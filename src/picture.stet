@@ -81,10 +81,7 @@ fn samples(pixels: [Pixel]) -> List<u8> {
   claim every i, pixel in pixels { holds_pixel(result, i, pixel) }
 
   var bytes = List<u8>()
-  for done, pixel in pixels {
-    invariant bytes.size == 3 * done
-    invariant every i in 0..done { holds_pixel(bytes, i, pixels[i]) }
-
+  for pixel in pixels {
     bytes.push(pixel.red)
     bytes.push(pixel.green)
     bytes.push(pixel.blue)
