@@ -8,7 +8,7 @@ import ./disguise { Disguise, Help, braced }
 import ./fidget { Fidget }
 import ./figure { Figure, Looks }
 import ./gang { Rival }
-import ./geometry { Vec, about_y, origin }
+import ./geometry { Vec, about_y, origin, up }
 import ./mask
 import ./shadow
 import ./thing { Thing }
@@ -56,7 +56,25 @@ pub fn find(rival: Rival, thing: Thing, effort: Effort, seed: u64) -> Attempt {
   attempts[0]
 }
 
+// Returns the best of several huddles of one kind. Children who have started to rehearse can seldom
+// get past each other, so it matters who stands where.
 fn first_attempt(rival: Rival, thing: Thing, number: Int, edit rng: Rng) -> Attempt {
+  size = rng.below(thing.sizes.size)
+  var best = attempt(huddle(rival, number, edit rng), thing, size, -F64.infinity())
+    else panic("children can always just stand there")
+  for _ in 0..24 {
+    var disguise = huddle(rival, number, edit rng)
+    if disguise.help is :beside(friend) and rng.chance(0.5) {
+      disguise.help = :beside(stooping(friend))
+    }
+
+    best = attempt(disguise, thing, size, F64(best.merit)) else continue
+  }
+
+  best
+}
+
+fn huddle(rival: Rival, number: Int, edit rng: Rng) -> Disguise {
   spot = about_y(tau * rng.float()).x * 0.32
   help: Help = match number % 5 {
     0 => :alone
@@ -65,8 +83,12 @@ fn first_attempt(rival: Rival, thing: Thing, number: Int, edit rng: Rng) -> Atte
   }
 
   star = waiting(rival.child.looks, if help is :beside(_) { spot } else { origin }, edit rng)
-  attempt(Disguise { star, help }, thing, rng.below(thing.sizes.size), -F64.infinity())
-    else panic("children can always just stand there")
+  Disguise { star, help }
+}
+
+fn stooping(child: Figure) -> Figure {
+  hips = child.pose.hips - child.pose.torso().z * 0.18 - up * 0.06
+  child.posed(body.Pose { ..child.pose, hips, lean: 1.45 })
 }
 
 fn waiting(looks: Looks, spot: Vec, edit rng: Rng) -> Figure {
