@@ -8,11 +8,11 @@ A sprite maker for children who dodge bedtime under the midnight sun. From a see
 
 The first run takes about 40 seconds on four cores, and writes about 250 MB. It prints the ranking:
 
-    1. Lasse the daredevil: signpost, with Elle, caught at 02:13
-    2. Ante the dreamer: spruce, on Pekka's shoulders, caught at 02:06
-    3. Sunna the fidget: reindeer, with Runa, caught at 01:58
-    4. Oskar the stoic: pump, all alone, caught at 01:43
-    5. Liv the show-off: windmill, with Mikkel, caught at 01:07
+    1. Sunna the fidget: reindeer, with Runa, caught at 02:25
+    2. Ante the dreamer: spruce, on Pekka's shoulders, caught at 01:48
+    3. Lasse the daredevil: signpost, with Elle, caught at 01:21
+    4. Oskar the stoic: pump, all alone, caught at 00:59
+    5. Liv the show-off: windmill, with Mikkel, caught at 00:43
 
 | It saves | Which shows |
 |-|-|

@@ -1,21 +1,24 @@
 .................##.................
 ................####................
-................####................
+...............######...............
 ...............######...............
 ..............########..............
 .............##########.............
 ............############............
-...........##############...........
+............############............
 ...........##############...........
 ..........################..........
 .........##################.........
-........#####..######.######........
-.......#####...######..######.......
-.......####....######...#####.......
-......####.....######....#####......
-.....####......######.....#####.....
-.....###......########.....####.....
-......#.......########......##......
+.........#####........#####.........
+........#####..######..#####........
+.......#####...######...#####.......
+......#####....######....#####......
+.....#####.....######.....####......
+.......##......######......##.......
+...............######...............
+...............######...............
+..............########..............
+..............########..............
 .............##########.............
 ............############............
 ...........##############...........

@@ -74,6 +74,6 @@ fn Fidget.wave(edit self, edit arm: Arm) {
 fn Fidget.aim(edit self, edit grip: Grip) {
   @nudge(edit grip.tilt, -3.5, 3.5)
   @nudge(edit grip.dip, -0.5, 0.5)
-  @nudge(edit grip.roll, 0.0, pi)
+  @nudge(edit grip.roll, -0.8, 0.8)
   @nudge(edit grip.hold, 0.0, 1.0)
 }
