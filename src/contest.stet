@@ -40,24 +40,54 @@ pub proof fn a_better_shadow_lasts_as_long(better: Entry, worse: Entry) {
 
 pub fn Entry.is_caught(self) -> Bool { @minutes_survived() < @likenesses.size }
 
-// A tie goes to the better likeness over the whole night.
-fn ranked(entries: [Entry]) -> List<Entry> {
-  // Everybody is listed once, and never below a rival who was caught sooner.
-  claim is_permutation(result, entries)
-  claim every later in 0..result.size {
-    every earlier in 0..later {
-      result[earlier].minutes_survived() >= result[later].minutes_survived()
-    }
+// Nobody is below a rival who was caught sooner, and a tie goes to the better likeness over the
+// whole night.
+pub spec fn is_winner_first(entries: [Entry]) -> Bool {
+  every later in 0..entries.size {
+    every earlier in 0..later { may_be_above(entries[earlier], entries[later]) }
   }
+}
+
+spec fn may_be_above(upper: Entry, lower: Entry) -> Bool {
+  if upper.minutes_survived() == lower.minutes_survived() {
+    upper.likenesses.sum() >= lower.likenesses.sum()
+  } else {
+    upper.minutes_survived() > lower.minutes_survived()
+  }
+}
+
+// Each minute up to 03:00 has the score of the shadow that this entry's own disguise casts then.
+spec fn is_fairly_judged(entry: Entry) -> Bool {
+  entry.likenesses.size == 180 and every minute in 0..180 {
+    entry.likenesses[minute]
+      == mask.likeness(shadow.cast(entry.disguise.solids(), minute), entry.shape)
+  }
+}
+
+fn ranked(entries: [Entry]) -> List<Entry> {
+  claim is_permutation(result, entries)
+  claim is_winner_first(result)
 
   entries
     .sorted_by(entry => -entry.likenesses.sum(likeness => Int(likeness)))
     .sorted_by(entry => -entry.minutes_survived())
 }
 
+spec fn is_entry_of(entry: Entry, rival: Rival, thing: Thing) -> Bool {
+  identical(entry.rival, rival) and entry.thing_name == thing.name and thing.sizes.has(entry.shape)
+}
+
 // The rivals take the things in turn. Returns them from the winner down.
 pub fn hold(rivals: [Rival], things: [Thing], effort: Effort, seed: Int) -> List<Entry> {
   require things.size > 0
+  claim is_winner_first(result)
+  claim every entry in result { is_fairly_judged(entry) }
+
+  // Everybody has a place, with the thing that was theirs, and there are no other places.
+  claim result.size == rivals.size
+  claim every i, rival in rivals {
+    any entry in result { is_entry_of(entry, rival, things[i % things.size]) }
+  }
 
   ranked(List.filled_by(rivals.size, i => {
     var rng = random.stream(seed, i)
@@ -66,6 +96,8 @@ pub fn hold(rivals: [Rival], things: [Thing], effort: Effort, seed: Int) -> List
 }
 
 fn enter(rival: Rival, thing: Thing, effort: Effort, seed: u64) -> Entry {
+  claim is_entry_of(result, rival, thing) and is_fairly_judged(result)
+
   found = search.find(rival, thing, effort, seed)
   judged(rival, thing.name, thing.sizes[found.size], found.disguise)
 }

@@ -30,6 +30,21 @@ test "the rivals attempt a silhouette that's supplied" with scenarios {
   })
 }
 
+test "the rival who lasts longer is printed first, though they entered second" with scenarios {
+  set_time_limit(120s)
+  with_tool(() => {
+    write_file("floor.txt", "#".repeat(28))
+    write_file("post.txt", "#\n#\n#\n#\n#\n")
+    lines =
+      run_command("night --silhouette floor.txt --silhouette post.txt {quickly}").stdout.lines()
+    rivals = gang.gather(1, 2)
+    expect lines.size == 2
+    expect lines[0].starts_with("1. {rivals[1].title()}: post, ")
+    expect lines[1].starts_with("2. {rivals[0].title()}: floor, ")
+    expect lines[1].ends_with(", caught at 00:00") and not lines[0].ends_with("00:00")
+  })
+}
+
 test "a bad silhouette is explained" with scenarios {
   with_tool(() => {
     expect run_command("night --silhouette taken") == CommandResult {

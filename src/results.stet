@@ -12,6 +12,8 @@ const notes_width = 430
 const gap = 8
 
 pub fn summary(entries: [Entry]) -> List<Text> {
+  proved require contest.is_winner_first(entries)
+
   List.filled_by(entries.size, place => {
     entry = entries[place]
     "{place + 1}. {entry.rival.title()}: {entry.thing_name}, {entry.company()}, {entry.fate()}"
@@ -19,6 +21,8 @@ pub fn summary(entries: [Entry]) -> List<Text> {
 }
 
 pub fn sheet(entries: [Entry], seed: Int) -> Picture {
+  proved require contest.is_winner_first(entries)
+
   view = plate.lane_camera(80.0).view(vec2(-1.1, -0.5), vec2(3.9, 2.6))
   row_height = view.height + 44
   var page = plate.titled(
