@@ -64,6 +64,10 @@ spec fn is_fairly_judged(entry: Entry) -> Bool {
   }
 }
 
+spec fn is_fairly_posed(entry: Entry) -> Bool {
+  entry.disguise.flaw() is none and search.is_posed_by(entry.disguise, entry.rival)
+}
+
 fn ranked(entries: [Entry]) -> List<Entry> {
   claim is_permutation(result, entries)
   claim is_winner_first(result)
@@ -81,7 +85,7 @@ spec fn is_entry_of(entry: Entry, rival: Rival, thing: Thing) -> Bool {
 pub fn hold(rivals: [Rival], things: [Thing], effort: Effort, seed: Int) -> List<Entry> {
   require things.size > 0
   claim is_winner_first(result)
-  claim every entry in result { is_fairly_judged(entry) }
+  claim every entry in result { is_fairly_judged(entry) and is_fairly_posed(entry) }
 
   // Everybody has a place, with the thing that was theirs, and there are no other places.
   claim result.size == rivals.size
@@ -96,7 +100,7 @@ pub fn hold(rivals: [Rival], things: [Thing], effort: Effort, seed: Int) -> List
 }
 
 fn enter(rival: Rival, thing: Thing, effort: Effort, seed: u64) -> Entry {
-  claim is_entry_of(result, rival, thing) and is_fairly_judged(result)
+  claim is_entry_of(result, rival, thing) and is_fairly_judged(result) and is_fairly_posed(result)
 
   found = search.find(rival, thing, effort, seed)
   judged(rival, thing.name, thing.sizes[found.size], found.disguise)

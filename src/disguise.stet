@@ -36,6 +36,14 @@ pub fn Disguise.map(self, change: fn(Int, Figure) -> Figure) -> Disguise {
   Disguise { star, help }
 }
 
+pub spec fn Disguise.has_bodies_of(self, other: Disguise) -> Bool {
+  identical(@star.looks, other.star.looks) and match (@friend(), other.friend()) {
+    (some(ours), some(theirs)) => identical(ours.looks, theirs.looks)
+    (none, none) => true
+    else => false
+  }
+}
+
 pub fn Disguise.solids(self) -> List<Solid> { @figures().flat_map(child => child.solids()) }
 
 // A standing child has to bring their hips forward to take a rider's weight.

@@ -18,6 +18,7 @@ pub type Effort = Int where 1 <= it <= 1000
 
 // `size` is an index into the thing's sizes.
 pub type Attempt { pub readonly disguise: Disguise, pub readonly size: Int, merit: Int }
+  claim @disguise.flaw() is none
 
 // `heat` is the loss of merit that's readily accepted at the start of the round.
 table Round | rehearsals: Int | steps: Int | heat: F64 {
@@ -40,11 +41,23 @@ fn child_cost(child: Figure) -> Int {
   28 + (drift.to_int() else panic("a pose is finite"))
 }
 
+// The bodies are the rival's and their friend's, just as they were carved.
+pub spec fn is_posed_by(disguise: Disguise, rival: Rival) -> Bool {
+  identical(disguise.star.looks, rival.child.looks) and match disguise.help {
+    :alone => true
+    :beside(friend) | :carrying(friend) => identical(friend.looks, rival.friend.looks)
+  }
+}
+
 pub fn find(rival: Rival, thing: Thing, effort: Effort, seed: u64) -> Attempt {
+  claim is_posed_by(result.disguise, rival)
+
   var rng = random.new(seed)
   var attempts =
     List.filled_by(Round.auditions.rehearsals, i => first_attempt(rival, thing, i, edit rng))
   for round in Round.all {
+    invariant every each in attempts { is_posed_by(each.disguise, rival) }
+
     seeds = List.filled_by(round.rehearsals, _ => rng.next())
     attempts = parallel.filled_by(round.rehearsals, i => {
       rehearse(attempts[i], thing, round.steps * effort, round.heat, seeds[i])
@@ -59,10 +72,14 @@ pub fn find(rival: Rival, thing: Thing, effort: Effort, seed: u64) -> Attempt {
 // Returns the best of several huddles of one kind. Children who have started to rehearse can seldom
 // get past each other, so it matters who stands where.
 fn first_attempt(rival: Rival, thing: Thing, number: Int, edit rng: Rng) -> Attempt {
+  claim is_posed_by(result.disguise, rival)
+
   size = rng.below(thing.sizes.size)
   var best = attempt(huddle(rival, number, edit rng), thing, size, -F64.infinity())
     else panic("children can always just stand there")
   for _ in 0..24 {
+    invariant is_posed_by(best.disguise, rival)
+
     var disguise = huddle(rival, number, edit rng)
     if disguise.help is :beside(friend) and rng.chance(0.5) {
       disguise.help = :beside(stooping(friend))
@@ -95,8 +112,10 @@ fn waiting(looks: Looks, spot: Vec, edit rng: Rng) -> Figure {
   Figure { looks, pose: body.standing(looks.build, spot, F64(rng.below(3) - 1) * pi / 2.0) }
 }
 
-// Every Attempt is made here. It's none if it has less merit than `bar`, or couldn't be held.
+// It's none if the disguise has less merit than `bar`, or couldn't be held.
 fn attempt(disguise: Disguise, thing: Thing, size: Int, bar: F64) -> Attempt? {
+  claim if result is some(made) { identical(made.disguise, disguise) }
+
   figures = disguise.figures()
   props = figures.flat_map(child => child.props.filter_map(held => held))
   if props.any(held => props.count(other => other == held) > held.supply) { return none }
@@ -107,8 +126,13 @@ fn attempt(disguise: Disguise, thing: Thing, size: Int, bar: F64) -> Attempt? {
 }
 
 fn rehearse(start: Attempt, thing: Thing, steps: Int, heat: F64, seed: u64) -> Attempt {
+  claim result.disguise.has_bodies_of(start.disguise)
+
   var rng = random.new(seed), best = start, current = start
   for step in 0..steps {
+    invariant best.disguise.has_bodies_of(start.disguise)
+    invariant current.disguise.has_bodies_of(start.disguise)
+
     var fidget = Fidget(edit rng, 0.02 * F64(50.0).pow(rng.float()))
     var disguise = current.disguise, size = current.size
     match rng.below(30) {
