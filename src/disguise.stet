@@ -1,7 +1,7 @@
 // A pose for one child or two, and whether they could really hold it.
 import ./body { Foot, outward }
 import ./figure { Figure }
-import ./geometry { Vec, origin, up, vec }
+import ./geometry { Vec, nearest, origin, up, vec }
 import ./solid { Solid, Taper }
 
 pub type Help = alone | beside(Figure) | carrying(Figure)
@@ -135,12 +135,6 @@ fn center_of_mass(figures: [Figure]) -> Vec {
   }
 
   total / F64(figures.size)
-}
-
-// Returns the point of a segment that's nearest to `at`.
-fn nearest(from: Vec, to: Vec, at: Vec) -> Vec {
-  if from == to { return from }
-  from.mix(to, ((at - from).dot(to - from) / (to - from).length_squared()).clamp(0.0, 1.0))
 }
 
 fn gap_between(a: Taper, b: Taper) -> F64 {

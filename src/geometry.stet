@@ -12,6 +12,12 @@ pub const up: Vec = vec(0.0, 1.0, 0.0)
 
 pub fn unit(direction: Vec) -> Vec { direction.normalize() else panic("a direction has a length") }
 
+// Returns the point of a segment that's nearest to `at`.
+pub fn nearest(from: Vec, to: Vec, at: Vec) -> Vec {
+  if from == to { return from }
+  from.mix(to, ((at - from).dot(to - from) / (to - from).length_squared()).clamp(0.0, 1.0))
+}
+
 // Tips y toward z.
 pub fn about_x(angle: F64) -> Turn {
   (sin, cos) = (angle.sin(), angle.cos())
