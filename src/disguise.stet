@@ -1,8 +1,9 @@
 // A pose for one child or two, and whether they could really hold it.
 import ./body { Foot, outward }
-import ./figure { Figure }
+import ./contact
+import ./figure { Figure, Part }
 import ./geometry { Vec, nearest, origin, up, vec }
-import ./solid { Solid, Taper }
+import ./solid { Shape, Solid }
 
 pub type Help = alone | beside(Figure) | carrying(Figure)
 
@@ -46,21 +47,22 @@ pub spec fn Disguise.has_bodies_of(self, other: Disguise) -> Bool {
 
 pub fn Disguise.solids(self) -> List<Solid> { @figures().flat_map(child => child.solids()) }
 
-// A standing child has to bring their hips forward to take a rider's weight.
+// A standing child has to bring their hips forward to take a rider's weight, and bow their head to
+// make room for them.
 pub fn braced(carrier: Figure) -> Figure {
-  var pose = carrier.pose
-  pose.hips += pose.torso().z * 0.06
+  var pose = body.Pose { ..carrier.pose, nod: 0.6 }
+  pose.hips += pose.torso().z * 0.07
   carrier.posed(pose)
 }
 
 fn seated(rider: Figure, carrier: Figure) -> Figure {
   bones = carrier.skeleton()
   var pose = rider.pose
-  behind_head = 0.88 * (carrier.looks.build.head + rider.looks.build.girth)
-  pose.hips = bones.neck + bones.torso.apply(vec(0.0, 0.02, -behind_head))
+  behind_head = 1.06 * (carrier.looks.build.head + rider.looks.build.girth)
+  pose.hips = bones.neck + bones.torso.apply(vec(0.0, 0.055, -behind_head))
   pose.heading = carrier.pose.heading
   for side, out in outward {
-    at = pose.hips + bones.torso.apply(vec(0.95 * out, -0.85, 1.55) * rider.looks.build.leg_bone)
+    at = pose.hips + bones.torso.apply(vec(1.25 * out, -1.0, 1.3) * rider.looks.build.leg_bone)
     pose.feet[side] = Foot { at, heading: pose.heading }
   }
 
@@ -88,11 +90,11 @@ pub fn Disguise.flaw(self) -> Flaw? {
     }
   }
 
-  if has_collision(figures) { return :colliding }
-  for piece in @solids() {
-    if piece.shape.farthest(-up).y < -1e-6 { return :underground }
-    (back, front) = piece.shape.extent(vec(0.0, 0.0, 1.0))
-    if max(-back, front) > lane_half_width { return :out_of_the_lane }
+  pieces = pieces_of(figures)
+  if has_collision(pieces) { return :colliding }
+  for piece in pieces {
+    if piece.low.y < -1e-6 { return :underground }
+    if max(-piece.low.z, piece.high.z) > lane_half_width { return :out_of_the_lane }
   }
 
   none
@@ -137,54 +139,47 @@ fn center_of_mass(figures: [Figure]) -> Vec {
   total / F64(figures.size)
 }
 
-fn gap_between(a: Taper, b: Taper) -> F64 {
-  (along_a, along_b) = (a.to - a.from, b.to - b.from)
-  normal = along_a.cross(along_b)
-  is_parallel = normal.length_squared() < 1e-12
-  share = if is_parallel {
-    0.0
-  } else {
-    (b.from - a.from).cross(along_b).dot(normal) / normal.length_squared()
-  }
+// One of the solids that are drawn, with the box around it. `child` is a place in `figures`.
+type Piece { shape: Shape, child: Int, part: Part, low: Vec, high: Vec }
 
-  on_b = nearest(b.from, b.to, a.from + along_a * share.clamp(0.0, 1.0))
-  (nearest(a.from, a.to, on_b) - on_b).length()
-}
-
-// A part may only overlap the one that it's joined to.
-type Part { core: Taper, joined_to: Int }
-
-fn add_parts(edit parts: List<Part>, child: Figure) {
-  (bones, girth, trunk) = (child.skeleton(), child.looks.build.girth, parts.size)
-  _ = attach(edit parts, trunk, bones.hips, bones.neck - bones.torso.y * girth, girth)
-  _ = attach(edit parts, trunk, bones.head, bones.head, child.looks.build.head)
-  for side in 0..2 {
-    (arm, leg) = (bones.arms[side], bones.legs[side])
-    thigh = attach(edit parts, trunk, leg.root, leg.joint, 0.5 * girth)
-    _ = attach(edit parts, thigh, leg.joint, leg.end, 0.4 * girth)
-    upper_arm = attach(edit parts, trunk, arm.root, arm.joint, 0.4 * girth)
-    forearm = attach(edit parts, upper_arm, arm.joint, arm.end, 0.35 * girth)
-    if child.props[side] is some(held) {
-      parts.push(Part { core: held.core(arm.end, child.pose.arms[side].grip), joined_to: forearm })
+fn pieces_of(figures: [Figure]) -> List<Piece> {
+  var pieces = List<Piece>()
+  for child, figure in figures {
+    carving = figure.carving()
+    for i, Solid { shape, .. } in carving.solids {
+      (low, high) = (box_corner(shape, -1.0), box_corner(shape, 1.0))
+      pieces.push(Piece { shape, child, part: carving.parts[i], low, high })
     }
   }
+
+  pieces
 }
 
-fn attach(edit parts: List<Part>, joined_to: Int, from: Vec, to: Vec, radius: F64) -> Int {
-  parts.push(Part { core: Taper { from, to, from_radius: radius, to_radius: radius }, joined_to })
-  parts.size - 1
+fn box_corner(shape: Shape, sign: F64) -> Vec {
+  vec(
+    shape.farthest(vec(sign, 0.0, 0.0)).x,
+    shape.farthest(vec(0.0, sign, 0.0)).y,
+    shape.farthest(vec(0.0, 0.0, sign)).z,
+  )
 }
 
-// Parts that touch may squash each other down to this share of their thickness.
-const squash = 0.8
+// Pieces may only overlap within a part, or where one part hangs from another.
+fn are_joined(a: Piece, b: Piece) -> Bool {
+  a.child == b.child
+    and (a.part == b.part or a.part.hangs_from() == b.part or b.part.hangs_from() == a.part)
+}
 
-fn has_collision(figures: [Figure]) -> Bool {
-  var parts = List<Part>()
-  for child in figures { add_parts(edit parts, child) }
-  for later, a in parts {
-    for earlier, b in parts[..later] {
-      room = squash * (a.core.from_radius + b.core.from_radius)
-      if a.joined_to != earlier and gap_between(a.core, b.core) < room { return true }
+fn boxes_overlap(a: Piece, b: Piece) -> Bool {
+  size = a.high.min(b.high) - a.low.max(b.low)
+  min(size.x, min(size.y, size.z)) > contact.give
+}
+
+fn has_collision(pieces: [Piece]) -> Bool {
+  for later, a in pieces {
+    for b in pieces[..later] {
+      if boxes_overlap(a, b) and not are_joined(a, b) and not contact.are_clear(a.shape, b.shape) {
+        return true
+      }
     }
   }
 

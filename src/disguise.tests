@@ -1,5 +1,10 @@
+import random
 import ./body { Arm, Grip, Pose }
+import ./fidget { Fidget }
 import ./gang
+import ./measure
+import ./prop { Prop }
+import ./samples
 
 fn child_at(seed: Int, spot: Vec) -> Figure {
   looks = gang.gather(seed, 1)[0].child.looks
@@ -41,4 +46,39 @@ test "a rider who leans far back topples the friend" {
   var star = child_at(1, origin)
   star.pose.lean = -1.2
   expect Disguise { star, help: :carrying(braced(child_at(2, origin))) }.flaw() == :off_balance
+}
+
+test "a rider rests on the friend, and doesn't float" (a: Int, b: Int) {
+  help: Help = :carrying(braced(child_at(b, origin)))
+  figures = Disguise { star: child_at(a, origin), help }.figures()
+  (rider, carrier) = (figures[0].solids(), figures[1].solids())
+  expect rider.any(top => carrier.any(under => not measure.can_part(top.shape, under.shape, -0.03)))
+}
+
+test "a hat's brim and a smock's hem take up room too" {
+  var star = child_at(1, origin), friend = child_at(1, vec(0.0, 0.0, 0.29))
+  (star.looks.build.girth, friend.looks.build.girth) = (0.115, 0.115)
+  (star.looks.hat, friend.looks.hat) = (:bun, :bun)
+  (star.looks.has_smock, friend.looks.has_smock) = (false, false)
+  expect Disguise { star, help: :beside(friend) }.flaw() is none
+
+  if each(true, false) {
+    (star.looks.hat, friend.looks.hat) = (:sun_hat, :sun_hat)
+  } else {
+    (star.looks.has_smock, friend.looks.has_smock) = (true, true)
+  }
+
+  expect Disguise { star, help: :beside(friend) }.flaw() == :colliding
+}
+
+test "however children fidget, a pose that passes has no drawn solid inside another" (seed: u16) {
+  var rng = random.new(seed), held = samples.entry(seed).disguise
+  for _ in 0..30 {
+    var changes = Fidget(edit rng, 1.0)
+    next = held.map((_, child) => changes.change(child, Prop.all))
+    if next.flaw() is none {
+      expect measure.intrusion(next.figures()) == none
+      held = next
+    }
+  }
 }

@@ -20,21 +20,44 @@ pub fn Figure.skeleton(self) -> Skeleton { @pose.skeleton(@looks.build) }
 
 pub fn Figure.posed(self, pose: Pose) -> Figure { Figure { ..self, pose } }
 
-pub fn Figure.solids(self) -> List<Solid> {
+// The pieces of one part move together. A limb's or a prop's number is its side.
+pub type Part = trunk | head | upper_arm(u8) | forearm(u8) | thigh(u8) | shin(u8) | prop(u8)
+
+pub fn Part.hangs_from(self) -> Part {
+  match self {
+    :trunk | :head | :upper_arm(_) | :thigh(_) => :trunk
+    :forearm(side) => :upper_arm(side)
+    :shin(side) => :thigh(side)
+    :prop(side) => :forearm(side)
+  }
+}
+
+// `parts` has the part that each solid belongs to.
+pub data Carving { solids: List<Solid> = [], parts: List<Part> = [] }
+
+// Gives a part all the solids that were added since the last one.
+fn Carving.finish(edit self, part: Part) { @parts.grow_to(@solids.size, part) }
+
+pub fn Figure.carving(self) -> Carving {
   bones = @skeleton()
-  var solids = List<Solid>()
-  add_trunk(edit solids, bones, @looks)
-  add_face(edit solids, bones, @looks, @pose)
-  add_hat(edit solids, bones, @looks)
-  for side in 0..2 {
-    add_limbs(edit solids, bones, side, @looks)
+  var carving = Carving {}
+  add_trunk(edit carving.solids, bones, @looks)
+  carving.finish(:trunk)
+  add_face(edit carving.solids, bones, @looks, @pose)
+  add_hat(edit carving.solids, bones, @looks)
+  carving.finish(:head)
+  for side in u8(0)..2 {
+    add_limbs(edit carving, bones, side, @looks)
     if @props[side] is some(held) {
-      solids.append(held.solids(bones.arms[side].end, @pose.arms[side].grip))
+      carving.solids.append(held.solids(bones.arms[side].end, @pose.arms[side].grip))
+      carving.finish(:prop(side))
     }
   }
 
-  solids
+  carving
 }
+
+pub fn Figure.solids(self) -> List<Solid> { @carving().solids }
 
 fn add_trunk(edit solids: List<Solid>, bones: Skeleton, looks: Looks) {
   (girth, spine) = (looks.build.girth, bones.torso.y)
@@ -56,21 +79,27 @@ fn add_trunk(edit solids: List<Solid>, bones: Skeleton, looks: Looks) {
   }
 }
 
-fn add_limbs(edit solids: List<Solid>, bones: Skeleton, side: Int, looks: Looks) {
+fn add_limbs(edit carving: Carving, bones: Skeleton, side: u8, looks: Looks) {
   girth = looks.build.girth
   wood: Finish = :wood(looks.wood, bones.torso.x)
   joint: Finish = :paint(looks.wood * joint_stain)
   (arm, leg) = (bones.arms[side], bones.legs[side])
-  solids.extend([
-    wood.peg(arm.root, arm.joint, 0.4 * girth, 0.33 * girth),
-    joint.ball(arm.joint, 0.42 * girth),
-    wood.peg(arm.joint, arm.end, 0.34 * girth, 0.28 * girth),
-    joint.ball(arm.end, 0.42 * girth),
-    wood.peg(leg.root, leg.joint, 0.58 * girth, 0.43 * girth),
-    joint.ball(leg.joint, 0.51 * girth),
-    wood.peg(leg.joint, leg.end, 0.44 * girth, 0.33 * girth),
-    joint.peg(leg.end, bones.toes[side], 0.38 * girth, 0.38 * girth),
-  ])
+
+  carving.solids.push(wood.peg(arm.root, arm.joint, 0.4 * girth, 0.33 * girth))
+  carving.solids.push(joint.ball(arm.joint, 0.42 * girth))
+  carving.finish(:upper_arm(side))
+
+  carving.solids.push(wood.peg(arm.joint, arm.end, 0.34 * girth, 0.28 * girth))
+  carving.solids.push(joint.ball(arm.end, 0.42 * girth))
+  carving.finish(:forearm(side))
+
+  carving.solids.push(wood.peg(leg.root, leg.joint, 0.58 * girth, 0.43 * girth))
+  carving.solids.push(joint.ball(leg.joint, 0.51 * girth))
+  carving.finish(:thigh(side))
+
+  carving.solids.push(wood.peg(leg.joint, leg.end, 0.44 * girth, 0.33 * girth))
+  carving.solids.push(joint.peg(leg.end, bones.toes[side], 0.38 * girth, 0.38 * girth))
+  carving.finish(:shin(side))
 }
 
 // `offset` is in radii, toward the head's left, top and front.

@@ -17,3 +17,34 @@ test "a prop passes through the hand that holds it" {
     .solids(hand, grip)
     .any(piece => piece.shape.entry(ray) is some(hit) and -0.1 < hit.distance < 0.0)
 }
+
+test "moving a joint moves just the parts beyond it" {
+  looks = gang.gather(1, 1)[0].child.looks
+  child = Figure { looks, pose: body.standing(looks.build, origin, 0.0), props: [:oar, :bucket] }
+  side = each(u8(0), u8(1))
+  var nodding = copy child.pose, bending = copy child.pose
+  var waving = copy child.pose, stepping = copy child.pose
+  nodding.nod = 0.5
+  bending.arms[side].bend = 1.0
+  waving.arms[side].spread = 1.0
+  stepping.feet[side].at.y = 0.1
+  expect moved_parts(child, nodding) == [:head]
+  expect moved_parts(child, bending) == [:forearm(side), :prop(side)]
+  expect moved_parts(child, waving) == [:upper_arm(side), :forearm(side), :prop(side)]
+  expect moved_parts(child, stepping) == [:thigh(side), :shin(side)]
+}
+
+// Every solid of a part has to move, or none.
+fn moved_parts(child: Figure, pose: Pose) -> List<Part> {
+  (before, after) = (child.carving(), child.posed(pose).carving())
+  var moved = List<Part>()
+  for i, part in before.parts {
+    if before.solids[i] != after.solids[i] { moved.push_unique(part) }
+  }
+
+  for i, part in before.parts {
+    expect moved.has(part) == (before.solids[i] != after.solids[i])
+  }
+
+  moved
+}

@@ -1,6 +1,7 @@
 // Slow, plain measurements of solids, for tests to hold the program's quick ones against.
+import ./figure { Figure, Part }
 import ./geometry { Vec, unit, up, vec }
-import ./solid { Shape }
+import ./solid { Shape, Solid }
 
 // These are spread evenly over a sphere.
 const directions: List<Vec> = List.filled_by(60, i => {
@@ -15,6 +16,8 @@ fn overlap_along(a: Shape, b: Shape, direction: Vec) -> F64 {
 // Returns whether moving one shape by `distance` could get it out of the other. It tries every
 // direction, and then ever closer around the best one.
 pub fn can_part(a: Shape, b: Shape, distance: F64) -> Bool {
+  if overlap_along(a, b, (b.center() - a.center()).normalize() else up) <= distance { return true }
+
   var best = up, least = F64.infinity(), around = geometry.origin, spread = 1.0
   for _ in 0..40 {
     for nudge in directions {
@@ -28,4 +31,35 @@ pub fn can_part(a: Shape, b: Shape, distance: F64) -> Bool {
   }
 
   false
+}
+
+// These are the joints, at which wood goes into wood.
+table is_jointed(inner: Part, outer: Part) -> Bool {
+  :trunk        | :head or :upper_arm(_) or :thigh(_) => true
+  :upper_arm(a) | :forearm(b)                         => a == b
+  :forearm(a)   | :prop(b)                            => a == b
+  :thigh(a)     | :shin(b)                            => a == b
+  _             | _                                   => inner == outer
+}
+
+// Describes the first solid that's in the ground, or more than about a centimeter inside another.
+pub fn intrusion(figures: [Figure]) -> Text? {
+  var seen = List<(Int, Part, Shape)>()
+  for child, figure in figures {
+    parts = figure.carving().parts
+    for i, Solid { shape, .. } in figure.solids() {
+      part = parts[i]
+      if shape.extent(up).0 < -1e-6 { return "child {child}'s {part} is in the ground" }
+      for (other_child, other_part, other) in seen {
+        if child == other_child and is_jointed(other_part, part) { continue }
+        if not can_part(shape, other, 0.012) {
+          return "child {child}'s {part} is in child {other_child}'s {other_part}"
+        }
+      }
+
+      seen.push((child, part, shape))
+    }
+  }
+
+  none
 }

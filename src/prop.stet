@@ -3,16 +3,16 @@ import math { pi }
 import ./body { Grip }
 import ./geometry { Turn, Vec, about_x, about_y, about_z, origin, up, vec }
 import ./picture { color }
-import ./solid { Finish, Solid, Taper }
+import ./solid { Finish, Solid }
 
-// A prop is modeled along y. It can be held anywhere from the origin up to `handle`. `bulk` is the
-// room that it needs around its length, and `supply` is how many one disguise may use.
-pub table Prop | length: F64 | handle: F64 | bulk: F64 | supply: Int {
-  oar          | 1.5         | 0.9         | 0.025     | 1
-  bucket       | 0.36        | 0.0         | 0.1       | 1
-  branch       | 0.58        | 0.1         | 0.03      | 2
-  broom        | 1.15        | 0.65        | 0.035     | 1
-  picket       | 0.75        | 0.45        | 0.04      | 4
+// A prop is modeled along y. It can be held anywhere from the origin up to `handle`. `supply` is
+// how many one disguise may use.
+pub table Prop | length: F64 | handle: F64 | supply: Int {
+  oar          | 1.5         | 0.9         | 1
+  bucket       | 0.36        | 0.0         | 1
+  branch       | 0.58        | 0.1         | 2
+  broom        | 1.15        | 0.65        | 1
+  picket       | 0.75        | 0.45        | 4
 }
 
 const walnut: Finish = :wood(color(0xa9744a), vec(1.0, 0.1, 0.0))
@@ -48,23 +48,8 @@ fn Prop.model(self) -> List<Solid> {
   }
 }
 
-fn Prop.placement(self, hand: Vec, grip: Grip) -> (Turn, Vec) {
-  turn = about_z(grip.tilt).times(about_x(grip.dip)).times(about_y(grip.roll))
-  (turn, hand - turn.y * (grip.hold * @handle))
-}
-
 pub fn Prop.solids(self, hand: Vec, grip: Grip) -> List<Solid> {
-  (turn, butt) = @placement(hand, grip)
+  turn = about_z(grip.tilt).times(about_x(grip.dip)).times(about_y(grip.roll))
+  butt = hand - turn.y * (grip.hold * @handle)
   @model().map(piece => piece.moved(turn, butt))
-}
-
-// Returns a peg that stands for the prop when it's tested for bumping into somebody.
-pub fn Prop.core(self, hand: Vec, grip: Grip) -> Taper {
-  (turn, butt) = @placement(hand, grip)
-  Taper {
-    from: butt + turn.y * @bulk,
-    to: butt + turn.y * (@length - @bulk),
-    from_radius: @bulk,
-    to_radius: @bulk,
-  }
 }

@@ -1,3 +1,4 @@
+import ./measure
 import ./sun
 import ./prop
 
@@ -6,6 +7,7 @@ test "even a brief search finds a spruce that children can hold" {
   rival = gang.gather(3, 1)[0]
   found = find(rival, spruce, 1, 3)
   expect found.disguise.flaw() is none
+  expect measure.intrusion(found.disguise.figures()) == none
   expect found.disguise.star.looks == rival.child.looks
   expect mask.likeness(shadow.cast(found.disguise.solids(), sun.midnight), spruce.sizes[found.size])
     > 700
