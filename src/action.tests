@@ -1,4 +1,5 @@
 import ./geometry { Vec, unit, vec }
+import ./measure
 import ./samples
 
 // Returns how far apart the same piece is in two scenes, at the most.
@@ -15,23 +16,22 @@ fn jump_between(a: Scene, b: Scene) -> F64 {
 
 // These are measured on the ground, and not from the sprite's anchor.
 fn heels_and_toes(scene: Scene) -> List<Vec> {
-  scene.figures.flat_map(figure => {
-    bones = figure.skeleton()
-    [bones.legs[0].end, bones.toes[0], bones.legs[1].end, bones.toes[1]].map(
-      at => at + vec(scene.travel, -figure.looks.build.ankle_height(), 0.0)
-    )
-  })
+  scene.figures.flat_map(measure.heels_and_toes).map(at => at + vec(scene.travel, 0.0, 0.0))
 }
 
 test "every loop ends where it began" (seed: u16, action: Action) {
+  check_loop(samples.entry(seed), action)
+}
+
+fn check_loop(entry: Entry, action: Action) {
   if not action.loops { return }
-  entry = samples.entry(seed)
   expect jump_between(action.scene(entry, 1.0 - 1e-9), action.scene(entry, 0.0)) < 1e-4
   expect action.frames(entry, 4)[3] == action.scene(entry, 0.75)
 }
 
-test "each action leads into the next" (seed: u16) {
-  entry = samples.entry(seed)
+test "each action leads into the next" (seed: u16) { check_chain(samples.entry(seed)) }
+
+fn check_chain(entry: Entry) {
   chain: List<Action> = [:sprint, :skid, :snap, :wobble, :yawn]
   for i in 1..chain.size {
     expect jump_between(chain[i - 1].scene(entry, 1.0), chain[i].scene(entry, 0.0)) < 1e-6
@@ -39,6 +39,26 @@ test "each action leads into the next" (seed: u16) {
 
   expect jump_between(Action.snap.frames(entry, 5)[4], Scene { figures: entry.disguise.figures() })
     < 1e-6
+}
+
+test "real disguises' loops join, and their actions lead into each other" {
+  entry = samples.found(each(0..samples.found_count))
+  for action in Action.all { check_loop(entry, action) }
+  check_chain(entry)
+}
+
+test "real disguises' feet never sink, and only slide in the skid" {
+  check_feet(samples.found(each(0..samples.found_count)), each(Action.all))
+}
+
+test "real disguises never jerk" {
+  (entry, action) = (samples.found(each(0..samples.found_count)), each(Action.all))
+  var before = action.scene(entry, 0.0)
+  for moment in 1..=256 {
+    after = action.scene(entry, F64(moment) / 256.0)
+    expect jump_between(before, after) < 0.12
+    before = after
+  }
 }
 
 test "feet never sink, and only slide in the skid" (seed: u16, action: Action) {
@@ -64,21 +84,32 @@ test "nor do they slide in the widest stance that can be held" (seed: u16, actio
 }
 
 fn check_feet(entry: Entry, action: Action) {
-  var before = heels_and_toes(action.scene(entry, 0.0)), planted = 0
+  var before = heels_and_toes(action.scene(entry, 0.0)), planted = List.filled(before.size, 0)
   for step in 1..=48 {
     after = heels_and_toes(action.scene(entry, F64(step) / 48.0))
     for i, at in after {
       expect at.y > -1e-6
       if action != :skid and at.y < 1e-3 and before[i].y < 1e-3 {
         expect (at - before[i]).xz().length() < 1e-6
-        planted += 1
+        planted[i] += 1
       }
     }
 
     before = after
   }
 
-  expect action == :skid or planted >= 40
+  // A foot that hovered could slide unseen, so each has to touch down.
+  is_rider = entry.disguise.help is :carrying(_)
+  for i, steps in planted {
+    expect match action {
+      :skid => true
+      :wobble | :yawn => steps == if is_rider and i < 4 { 0 } else { 48 }
+      :carried => i < planted.size - 4 or steps >= 24
+      :sprint | :snap | :dance => steps >= 12
+    }
+  }
+
+  expect action == :skid or planted.sum() >= 40
 }
 
 test "no action changes anybody's proportions, or jerks" (seed: u16, action: Action, moment: u8) {

@@ -63,3 +63,13 @@ pub fn intrusion(figures: [Figure]) -> Text? {
 
   none
 }
+
+// Returns the spots under the two ends of each foot that's drawn, left heel first.
+pub fn heels_and_toes(figure: Figure) -> List<Vec> {
+  carving = figure.carving()
+  [u8(0), u8(1)].flat_map(side => {
+    last = carving.parts.find_last_where(part => part == :shin(side)) else panic("no shin")
+    :peg(foot) = carving.solids[last].shape else panic("a foot is a peg")
+    [foot.from - up * foot.from_radius, foot.to - up * foot.to_radius]
+  })
+}

@@ -1,12 +1,15 @@
-// Disguises for tests, which are made without a search.
+// Disguises for tests, which don't have to wait for a search.
+import json
 import random
+import /poses/record { Found }
 import ./body
 import ./contest { Entry }
 import ./disguise { Disguise, Help }
 import ./fidget { Fidget }
 import ./figure { Figure, Looks }
-import ./gang
+import ./gang { Rival }
 import ./geometry { vec }
+import ./measure
 import ./prop { Prop }
 import ./shadow
 
@@ -31,6 +34,39 @@ pub fn entry(seed: u16) -> Entry {
     if next.flaw() is none { posed = next }
   }
 
+  perfect(rival, "tangle", posed)
+}
+
+fn perfect(rival: Rival, thing_name: Str, posed: Disguise) -> Entry {
   shape = shadow.cast(posed.solids(), 0)
-  Entry { rival, thing_name: "tangle", shape, disguise: posed, likenesses: List.filled(180, 1000) }
+  Entry { rival, thing_name, shape, disguise: posed, likenesses: List.filled(180, 1000) }
+}
+
+const recording: [u8] = embed "../poses/found.jsonl"
+pub const found_count = 14
+
+// A disguise that a full-length search really found, with all its stooping and straddling.
+pub fn found(number: Int) -> Entry {
+  line = json.decode<Found>(recording.utf8_lossy().lines()[number]) catch _ {
+    panic("poses/found.jsonl needs recording again")
+  }
+
+  perfect(line.rival, line.thing_name, line.disguise)
+}
+
+test "the recorded disguises can still be held" {
+  held = found(each(0..found_count)).disguise
+  expect held.flaw() is none and measure.intrusion(held.figures()) == none
+}
+
+test "the recorded disguises have splits, crouches, stoops, riders and every temper and prop" {
+  entries = List.filled_by(found_count, found)
+  children = entries.flat_map(each => each.disguise.figures())
+  expect children.any(child => (child.pose.feet[0].at - child.pose.feet[1].at).length() > 0.9)
+  expect children.any(child => child.skeleton().hips.y < 0.7 * child.looks.build.leg())
+  expect children.any(child => child.pose.lean > 1.5)
+  expect entries.count(each => each.disguise.help is :carrying(_)) >= 2
+  expect entries.any(each => each.disguise.help is :alone)
+  expect gang.Temper.all.all(temper => entries.any(each => each.rival.temper == temper))
+  expect Prop.all.all(held => children.any(child => child.props.has(held)))
 }
