@@ -8,13 +8,15 @@
 1. Every shadow is cast by the bodies and props in the picture, and the parents judge that same shadow.
 2. Children keep their proportions, in every pose and from every direction.
 3. Loops join, and a foot on the ground doesn't slide, except in the skid.
-4. A disguise is one that children could hold: balanced, above the ground, and with nobody inside anybody else.
+4. A disguise is one that children could hold: balanced, above the ground, and with nobody inside anybody else. It stays so as they land in it, wobble and yawn.
 5. A disguise survives until the first minute that it fails, and nobody ranks below a rival who was caught sooner.
 6. The same seed and options always give the same pictures.
 
 ## Other rules
 - The sun circles at 15° an hour, and is 4° high at midnight. A disguise that lasts until 03:00 is never caught.
 - The parents' eyes follow a shadow as it slides along the wall and sinks over its foot, so only a change of shape counts against it.
+- Hats, hair, smocks and props take up room as bodies do. Things that touch may press 1 cm into each other.
+- In the pose, each joint moves only as far as there's room, so children in a tight disguise wobble and stretch less.
 - A tie in survival goes to the better likeness over the whole night.
 - The grids in sprites/ are lit by the 18:00 sun, so that each whole shadow fits in its cell. The disguises only read on the wall, in the other sheets.
 - Rivals take the things in turn, starting with the reindeer, the spruce and the signpost. Supplied silhouettes replace those, and there can't be more of them than rivals.

@@ -35,6 +35,6 @@ It exits with 1 for a silhouette that it can't use, 2 for a wrong option and 3 i
 - A shadow that's nowhere on its thing scores 0, and none but an exact one can score 100%. The scores in between are only tested.
 - A PPM's pixel data has every pixel in order. Its header is only tested.
 
-**Checked as it runs:** the search keeps a pose only if it's balanced and above the ground, with none of the solids that are drawn more than a centimeter inside another, except at a joint. That only covers the held pose.
+**Checked as it runs:** the search keeps a pose only if it's balanced and above the ground, with none of the solids that are drawn more than a centimeter inside another, except at a joint. Each frame of a landing, a wobble or a yawn passes the same check.
 
 **Only tested:** that shadows fall just where the solids block the sun, that the judged shadow is the one on the wall, that bones keep their lengths, that loops join and planted feet stay put, that no sprite is cut off, that silhouettes are read correctly, that the search finds passable disguises, and that a seed repeats exactly.

@@ -15,22 +15,24 @@ pub table Action | title: Str               | loops: Bool | milliseconds: Int {
   dance          | "victory dance"          | true        | 960
 }
 
-pub fn Action.scene(self, entry: Entry, t: F64) -> Scene {
+pub fn Action.scenes(self, entry: Entry, times: [F64]) -> List<Scene> {
   match self {
-    :sprint => getaway.sprint(entry, t)
-    :skid => getaway.skid(entry, t)
-    :snap => getaway.snap(entry, t)
-    :wobble => vigil.wobble(entry, t)
-    :yawn => vigil.yawn(entry, t)
-    :carried => vigil.carried(entry, t)
-    :dance => dance.dance(entry, t)
+    :sprint => times.map(t => getaway.sprint(entry, t))
+    :skid => times.map(t => getaway.skid(entry, t))
+    :snap => times.map(t => getaway.snap(entry, t))
+    :wobble => vigil.wobble(entry, times).map(held => Scene { figures: held.figures() })
+    :yawn => vigil.yawn(entry, times).map(held => Scene { figures: held.figures() })
+    :carried => times.map(t => vigil.carried(entry, t))
+    :dance => times.map(t => dance.dance(entry, t))
   }
 }
+
+pub fn Action.scene(self, entry: Entry, t: F64) -> Scene { @scenes(entry, [t])[0] }
 
 pub type FrameCount = Int where 2 <= it <= 24
 
 // A loop leaves out its end, which is its first frame over again.
 pub fn Action.frames(self, entry: Entry, count: FrameCount) -> List<Scene> {
   intervals = if @loops { count } else { count - 1 }
-  List.filled_by(count, frame => @scene(entry, F64(frame) / F64(intervals)))
+  @scenes(entry, List.filled_by(count, frame => F64(frame) / F64(intervals)))
 }

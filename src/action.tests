@@ -53,12 +53,40 @@ test "real disguises' feet never sink, and only slide in the skid" {
 
 test "real disguises never jerk" {
   (entry, action) = (samples.found(each(0..samples.found_count)), each(Action.all))
-  var before = action.scene(entry, 0.0)
-  for moment in 1..=256 {
-    after = action.scene(entry, F64(moment) / 256.0)
-    expect jump_between(before, after) < 0.12
-    before = after
+  scenes = film(entry, action, 256)
+  for i in 1..scenes.size { expect jump_between(scenes[i - 1], scenes[i]) < 0.12 }
+}
+
+// Returns an action from its start to its end, in equal steps.
+fn film(entry: Entry, action: Action, steps: Size) -> List<Scene> {
+  action.scenes(entry, List.filled_by(steps + 1, step => F64(step) / F64(steps)))
+}
+
+test "nobody goes into a friend, a prop or the ground while they're in the pose" (seed: u16) {
+  check_room(samples.entry(seed), 5)
+}
+
+test "nor do they in real disguises" { check_room(samples.found(each(0..samples.found_count)), 23) }
+
+fn check_room(entry: Entry, steps: Size) {
+  landed = film(entry, :snap, 16)[12..]
+  for scene in landed + film(entry, :wobble, steps) + film(entry, :yawn, steps) {
+    expect measure.intrusion(scene.figures) == none
   }
+}
+
+test "no action puts a body or a prop in the ground" {
+  for scene in film(samples.found(each(0..samples.found_count)), each(Action.all), 96) {
+    for piece in scene.solids() { expect piece.shape.extent(geometry.up).0 > -1e-6 }
+  }
+}
+
+test "however tight a real disguise is, the children can be seen to wobble and yawn" {
+  entry = samples.found(each(0..samples.found_count))
+  (wobbling, yawning) = (film(entry, :wobble, 8), film(entry, :yawn, 2))
+  expect wobbling.any(scene => jump_between(scene, wobbling[0]) > 0.04)
+  expect jump_between(yawning[1], yawning[0]) > 0.1
+  expect yawning[1].figures.all(child => child.pose.sleepy > 0.9 and child.pose.mouth > 0.9)
 }
 
 test "feet never sink, and only slide in the skid" (seed: u16, action: Action) {
@@ -84,9 +112,10 @@ test "nor do they slide in the widest stance that can be held" (seed: u16, actio
 }
 
 fn check_feet(entry: Entry, action: Action) {
-  var before = heels_and_toes(action.scene(entry, 0.0)), planted = List.filled(before.size, 0)
-  for step in 1..=48 {
-    after = heels_and_toes(action.scene(entry, F64(step) / 48.0))
+  scenes = film(entry, action, 48)
+  var before = heels_and_toes(scenes[0]), planted = List.filled(before.size, 0)
+  for scene in scenes[1..] {
+    after = heels_and_toes(scene)
     for i, at in after {
       expect at.y > -1e-6
       if action != :skid and at.y < 1e-3 and before[i].y < 1e-3 {

@@ -1,5 +1,5 @@
 // A pose for one child or two, and whether they could really hold it.
-import ./body { Foot, outward }
+import ./body { Foot, Pose, outward }
 import ./contact
 import ./figure { Figure, Part }
 import ./geometry { Vec, nearest, origin, up, vec }
@@ -23,6 +23,11 @@ pub fn Disguise.figures(self) -> List<Figure> {
     :beside(friend) => [@star, friend]
     :carrying(friend) => [seated(@star, friend), friend]
   }
+}
+
+// Unlike `figures`, this doesn't seat a rider.
+pub fn Disguise.poses(self) -> List<Pose> {
+  if @friend() is some(friend) { [@star.pose, friend.pose] } else { [@star.pose] }
 }
 
 // `change` is given each child's place in `figures`.
@@ -50,7 +55,7 @@ pub fn Disguise.solids(self) -> List<Solid> { @figures().flat_map(child => child
 // A standing child has to bring their hips forward to take a rider's weight, and bow their head to
 // make room for them.
 pub fn braced(carrier: Figure) -> Figure {
-  var pose = body.Pose { ..carrier.pose, nod: 0.6 }
+  var pose = Pose { ..carrier.pose, nod: 0.6 }
   pose.hips += pose.torso().z * 0.07
   carrier.posed(pose)
 }

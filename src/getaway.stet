@@ -3,7 +3,8 @@ import ./contest { Entry }
 import ./disguise { Disguise, on_ground }
 import ./figure { Figure }
 import ./geometry { vec }
-import ./motion { Gait, Scene, arc, ease, hop, progress, ready, wave }
+import ./leeway { Leeway }
+import ./motion { Gait, Scene, arc, crouching, ease, hop, landing_dip, progress, ready, wave }
 import ./picture { color }
 import ./solid { Finish, Solid }
 import ./body
@@ -108,9 +109,9 @@ const landing = 0.75
 // The feet only move to their new places while they're in the air.
 pub fn snap(entry: Entry, t: F64) -> Scene {
   if t >= landing {
-    landed =
-      entry.disguise.map((_, child) => child.posed(hop(child.pose, 0.0, t, takeoff, landing)))
-    return Scene { figures: landed.figures() }
+    knee_bend =
+      Leeway(entry.disguise, 4, (_, held, extent) => crouching(held, landing_dip * extent))
+    return Scene { figures: knee_bend.at(arc(progress(t, landing, 1.0))).figures() }
   }
 
   posed = entry.disguise.figures()

@@ -13,13 +13,17 @@ fn overlap_along(a: Shape, b: Shape, direction: Vec) -> F64 {
   (a.farthest(direction) - b.farthest(-direction)).dot(direction)
 }
 
-// Returns whether moving one shape by `distance` could get it out of the other. It tries every
-// direction, and then ever closer around the best one.
+// Returns whether moving one shape by `distance` could get it out of the other.
 pub fn can_part(a: Shape, b: Shape, distance: F64) -> Bool {
-  if overlap_along(a, b, (b.center() - a.center()).normalize() else up) <= distance { return true }
+  overlap_along(a, b, (b.center() - a.center()).normalize() else up) <= distance
+    or directions.chunks(6).any(starts => can_part_near(a, b, distance, starts[0]))
+}
 
-  var best = up, least = F64.infinity(), around = geometry.origin, spread = 1.0
-  for _ in 0..40 {
+// Tries the directions on one side, and then ever closer around the best one.
+fn can_part_near(a: Shape, b: Shape, distance: F64, start: Vec) -> Bool {
+  var best = start, least = F64.infinity(), spread = 0.9
+  for _ in 0..30 {
+    around = best
     for nudge in directions {
       direction = unit(around + nudge * spread)
       overlap = overlap_along(a, b, direction)
@@ -27,7 +31,7 @@ pub fn can_part(a: Shape, b: Shape, distance: F64) -> Bool {
       if overlap < least { (best, least) = (direction, overlap) }
     }
 
-    (around, spread) = (best, 0.85 * spread)
+    spread *= 0.8
   }
 
   false

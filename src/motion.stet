@@ -66,10 +66,12 @@ pub fn Gait.pose(self, figure: Figure, t: F64) -> Pose {
   pose
 }
 
+pub fn crouching(pose: Pose, depth: F64) -> Pose { Pose { ..pose, hips: pose.hips - up * depth } }
+
+pub const landing_dip = 0.08
+
 // Adds a crouch, a leap that lasts from `takeoff` to `landing`, and a bend of the knees after it.
 pub fn hop(pose: Pose, height: F64, t: F64, takeoff: F64, landing: F64) -> Pose {
-  crouch = 0.15 * arc(progress(t, 0.0, takeoff)) + 0.08 * arc(progress(t, landing, 1.0))
-  Pose { ..pose, hips: pose.hips - up * crouch }.shifted(
-    up * (height * arc(progress(t, takeoff, landing)))
-  )
+  crouch = 0.15 * arc(progress(t, 0.0, takeoff)) + landing_dip * arc(progress(t, landing, 1.0))
+  crouching(pose, crouch).shifted(up * (height * arc(progress(t, takeoff, landing))))
 }

@@ -2,41 +2,54 @@
 import math { pi, tau }
 import ./body { Arm, Pose, outward }
 import ./contest { Entry }
+import ./disguise { Disguise }
 import ./figure { Figure }
 import ./gang
 import ./geometry { Vec, origin, vec }
+import ./leeway { Leeway }
 import ./motion { Gait, Scene, ease, progress, ready, wave }
 
-pub fn wobble(entry: Entry, t: F64) -> Scene {
+// They sway one way and back, and then the other way and back.
+pub fn wobble(entry: Entry, times: [F64]) -> List<Disguise> {
+  claim if entry.disguise.flaw() is none {
+    every pose in result { pose.flaw() is none }
+  }
+
   size = entry.rival.temper.wobble
-  swaying = entry.disguise.map((i, child) => {
-    // Each sway is 0 as the loop begins, so that it begins in the pose itself.
-    sway = size * (wave(t - 0.1 * F64(i)) + wave(0.1 * F64(i)))
-    tremble = size * wave(2.0 * t)
-    var pose = child.pose
-    pose.hips.x += 0.12 * sway
-    pose.tilt += sway
-    pose.lean += 0.4 * tremble
-    for side, out in outward {
-      pose.arms[side].spread += out * tremble
-      pose.arms[side].grip.tilt += size * (wave(t - 0.12) + wave(0.12))
-    }
-
-    child.posed(pose)
+  one_way = Leeway(entry.disguise, 8, (_, held, extent) => swaying(held, size, extent))
+  other_way = Leeway(entry.disguise, 8, (_, held, extent) => swaying(held, -size, extent))
+  times.map(t => {
+    extent = 1.0 - (1.0 - 4.0 * t.floor_mod(0.5)).abs()
+    if t < 0.5 { one_way.at(extent) } else { other_way.at(extent) }
   })
+}
 
-  Scene { figures: swaying.figures() }
+fn swaying(held: Pose, size: F64, extent: F64) -> Pose {
+  (sway, tremble) = (size * wave(extent / 4.0), size * wave(extent / 2.0))
+  var pose = held
+  pose.hips.x += 0.12 * sway
+  pose.tilt += sway
+  pose.lean += 0.4 * tremble
+  for side, out in outward {
+    pose.arms[side].spread += out * tremble
+    pose.arms[side].grip.tilt += 1.5 * sway
+  }
+
+  pose
 }
 
 // The star stretches, and the friend catches the yawn a moment later.
-pub fn yawn(entry: Entry, t: F64) -> Scene {
-  drowsy = entry.disguise.map((i, child) => {
-    late = t - 0.2 * F64(i)
-    depth = ease(progress(late, 0.0, 0.35)) - ease(progress(late, 0.5, 0.8))
-    child.posed(child.pose.mix(yawning(child.pose, if i == 0 { 0.8 } else { 0.15 }), depth))
+pub fn yawn(entry: Entry, times: [F64]) -> List<Disguise> {
+  claim if entry.disguise.flaw() is none {
+    every pose in result { pose.flaw() is none }
+  }
+
+  stretch = Leeway(entry.disguise, 32, (i, held, extent) => {
+    depth = ease(progress(extent - 0.25 * F64(i), 0.0, 0.75))
+    held.mix(yawning(held, if i == 0 { 0.8 } else { 0.15 }), depth)
   })
 
-  Scene { figures: drowsy.figures() }
+  times.map(t => stretch.at(progress(min(t, 1.0 - t), 0.0, 0.47)))
 }
 
 fn yawning(held: Pose, stretch: F64) -> Pose {
