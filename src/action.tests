@@ -1,3 +1,6 @@
+import ./body
+import ./figure { Figure }
+import ./gang
 import ./geometry { Vec, unit, vec }
 import ./measure
 import ./samples
@@ -150,5 +153,25 @@ test "no action changes anybody's proportions, or jerks" (seed: u16, action: Act
     expect scene.figures[1].looks == entry.rival.friend.looks
   }
 
+  check_proportions(entry, action, scene)
   expect jump_between(scene, action.scene(entry, t + 1.0 / 256.0)) < 0.12
+}
+
+test "nor does any action change the proportions in a real disguise" {
+  (entry, action) = (samples.found(each(0..samples.found_count)), each(Action.all))
+  for scene in film(entry, action, 48) { check_proportions(entry, action, scene) }
+}
+
+// Everybody has to be there, and measure the same as when they just stand.
+fn check_proportions(entry: Entry, action: Action, scene: Scene) {
+  var cast: List<figure.Looks> = [entry.rival.child.looks]
+  if entry.disguise.friend() is not none { cast.push(entry.rival.friend.looks) }
+  if action is :carried { cast.push(gang.parent) }
+
+  expect scene.figures.size == cast.size
+  for i, looks in cast {
+    pose = body.standing(looks.build, geometry.origin, 0.0)
+    at_rest = Figure { looks, pose, props: scene.figures[i].props }
+    expect measure.are_equal(measure.proportions(scene.figures[i]), measure.proportions(at_rest))
+  }
 }

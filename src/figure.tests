@@ -1,5 +1,6 @@
 import ./gang
 import ./geometry { origin, up }
+import ./measure
 
 test "a standing child is small, and their soles touch the ground" (seed: Int) {
   looks = gang.gather(seed, 1)[0].child.looks
@@ -47,4 +48,22 @@ fn moved_parts(child: Figure, pose: Pose) -> List<Part> {
   }
 
   moved
+}
+
+test "any child's limbs and head are drawn to their own build" (seed: Int) {
+  looks = gang.gather(seed, 1)[0].child.looks
+  carving = Figure { looks, pose: body.standing(looks.build, origin, 0.0) }.carving()
+  (side, build) = (each(u8(0), u8(1)), looks.build)
+  parts: List<Part> = [:upper_arm(side), :forearm(side), :thigh(side), :shin(side), :head]
+  lengths = parts.map(part => {
+    measure.dimensions(carving.solids[carving.parts.find(part) else panic("no {part}")].shape)[0]
+  })
+
+  expect measure.are_equal(lengths, [
+    build.arm_bone,
+    build.arm_bone,
+    build.leg_bone,
+    build.leg_bone,
+    build.head,
+  ])
 }

@@ -1,7 +1,9 @@
 // Slow, plain measurements of solids, for tests to hold the program's quick ones against.
+import ./body { Skeleton }
 import ./figure { Figure, Part }
 import ./geometry { Vec, unit, up, vec }
-import ./solid { Shape, Solid }
+import ./picture { color }
+import ./solid { Block, Shape, Solid }
 
 // These are spread evenly over a sphere.
 const directions: List<Vec> = List.filled_by(60, i => {
@@ -76,4 +78,61 @@ pub fn heels_and_toes(figure: Figure) -> List<Vec> {
     :peg(foot) = carving.solids[last].shape else panic("a foot is a peg")
     [foot.from - up * foot.from_radius, foot.to - up * foot.to_radius]
   })
+}
+
+// Returns the lengths and radii that say what a shape is, wherever it is.
+pub fn dimensions(shape: Shape) -> List<F64> {
+  match shape {
+    :ball(_, radius) => [radius]
+    :peg(taper) | :drum(taper) => [
+      (taper.to - taper.from).length(),
+      taper.from_radius,
+      taper.to_radius,
+    ]
+    :block(Block { axes, half_size, .. }) => [
+      (axes.x * half_size.x).length(),
+      (axes.y * half_size.y).length(),
+      (axes.z * half_size.z).length(),
+      axes.determinant(),
+    ]
+  }
+}
+
+// Returns the size of each piece that's drawn, and how far it is from the joint that it turns on.
+// The eyes and the mouth are left out, since they open and close.
+pub fn proportions(figure: Figure) -> List<F64> {
+  (bones, parts, solids) = (figure.skeleton(), figure.carving().parts, figure.solids())
+  var lengths = List<F64>()
+  for i, Solid { shape, finish } in solids {
+    if finish == :paint(color(0x4a3020)) { continue }
+    first_of_part = solids[parts.find(parts[i]) else panic("it's there")].shape
+    joint = joint_of(parts[i], bones) else first_of_part.center()
+    start = if shape is :peg(taper) | :drum(taper) { taper.from } else { shape.center() }
+    lengths.append(dimensions(shape) + [(start - joint).length()])
+  }
+
+  for side in 0..2 {
+    for root in [bones.arms[side].root, bones.legs[side].root] {
+      lengths.extend([(root - bones.hips).length(), (root - bones.neck).length()])
+    }
+  }
+
+  lengths
+}
+
+// A prop has none, since it can slide through the hand.
+fn joint_of(part: Part, bones: Skeleton) -> Vec? {
+  match part {
+    :trunk => bones.hips
+    :head => bones.neck
+    :upper_arm(side) => bones.arms[side].root
+    :forearm(side) => bones.arms[side].joint
+    :thigh(side) => bones.legs[side].root
+    :shin(side) => bones.legs[side].joint
+    :prop(_) => none
+  }
+}
+
+pub fn are_equal(a: [F64], b: [F64]) -> Bool {
+  a.size == b.size and every i, length in a { (length - b[i]).abs() < 1e-9 }
 }

@@ -5,8 +5,10 @@ import ./action { Action, FrameCount }
 import ./camera { Camera }
 import ./contest { Entry }
 import ./geometry { Turn, about_y, origin }
+import ./motion { Scene }
 import ./picture { Picture, Point }
 import ./render
+import ./solid { Solid }
 import ./sun
 
 pub type DirectionCount = Int where 1 <= it <= 16
@@ -41,13 +43,15 @@ fn facing(row: Int, directions: DirectionCount) -> Turn {
   about_y(F64(camera_yaw).to_radians() - tau * F64(row) / F64(directions))
 }
 
+fn turned(scene: Scene, row: Int, directions: DirectionCount) -> List<Solid> {
+  scene.solids().map(piece => piece.moved(facing(row, directions), origin))
+}
+
 pub fn sheet(entry: Entry, action: Action, layout: Layout) -> Sheet {
   Layout { frames, directions, scale } = layout
   scenes = action.frames(entry, frames)
-  cells = List.filled_by(directions * frames, i => {
-    scenes[i % frames].solids().map(piece => piece.moved(facing(i / frames, directions), origin))
-  })
-
+  cells =
+    List.filled_by(directions * frames, i => turned(scenes[i % frames], i / frames, directions))
   toward_sun = sun.direction(sun.bedtime)
   view = Camera(camera_yaw, 24.0, F64(scale)).view_around(cells.flat_map(cell => cell), toward_sun)
   var page = Picture(frames * view.width, directions * view.height, picture.color(0))

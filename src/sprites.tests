@@ -1,3 +1,7 @@
+import vectors
+import ./geometry { Vec, up, vec }
+import ./measure
+import ./picture { Pixel, point }
 import ./samples
 
 test "nothing is cut off at a cell's edge, and no cell is empty" {
@@ -43,4 +47,85 @@ test "a game that follows the guide keeps a planted foot on the same pixel" {
   }
 
   expect guide.step_after_frame[0][0].x > 0.0 and guide.step_after_frame[1][0].y > 0.0
+}
+
+test "turning to any direction stretches nothing, and swaps nobody's left and right" {
+  scene = each(Action.all).scene(samples.found(each(0, 2, 3)), 0.4)
+  solids = scene.solids()
+  for directions in 1..=16 {
+    for row in 0..directions {
+      expect measure.are_equal(survey(turned(scene, row, directions)), survey(solids))
+    }
+  }
+}
+
+// Returns each piece's size, its height, its distances from the anchor and from the piece before
+// it, and which way around the anchor it is from that one.
+fn survey(solids: [Solid]) -> List<F64> {
+  var lengths = List<F64>(), before = origin
+  for Solid { shape, .. } in solids {
+    at = shape.center()
+    lengths.append(measure.dimensions(shape))
+    lengths.extend([
+      at.y,
+      shape.extent(up).1,
+      at.length(),
+      (at - before).length(),
+      at.cross(before).y,
+    ])
+    before = at
+  }
+
+  lengths
+}
+
+// Returns the directions in a scene that point right and up in a row of its sheet. This is worked
+// out from README.md's words, and not from the sheet's camera: row 0 faces right, the rest follow
+// clockwise, and we look down at 24°.
+fn screen_axes(row: Int, directions: Int) -> (Vec, Vec) {
+  (angle, pitch) = (tau * F64(row) / F64(directions), F64(24.0).to_radians())
+  (right, toward_us) = (vec(angle.cos(), 0.0, -angle.sin()), vec(angle.sin(), 0.0, angle.cos()))
+  (right, up * pitch.cos() - toward_us * pitch.sin())
+}
+
+// The ground is sunlit, shaded or a blend of the two.
+fn is_ground(pixel: Pixel) -> Bool {
+  shade = (238.0 - F64(pixel.red)) / (238.0 - 117.0)
+  (F64(pixel.green) - (232.0 - 88.0 * shade)).abs() < 2.0
+    and (F64(pixel.blue) - (219.0 - 22.0 * shade)).abs() < 2.0
+}
+
+test "each cell shows its own frame, as wide and as tall as it is from that direction" {
+  (entry, action) = (samples.found(each(1, 2)), each(Action.all))
+  Sheet { picture: page, guide } =
+    sheet(entry, action, Layout { frames: 3, directions: 5, scale: 24 })
+  for row in 0..5 {
+    for frame, scene in action.frames(entry, 3) {
+      (right, upward) = screen_axes(row, 5)
+      var low = point(99, 99), high = point(-99, -99)
+      for Solid { shape, .. } in scene.solids() {
+        (across, down) = (shape.extent(right), shape.extent(-upward))
+        (low, high) =
+          (low.min(vectors.vec2(across.0, down.0)), high.max(vectors.vec2(across.1, down.1)))
+      }
+
+      (first, last) = drawn_bounds(page, guide, frame, row)
+      for miss in [first - low * 24.0, last - high * 24.0] {
+        expect max(miss.x.abs(), miss.y.abs()) < 1.5
+      }
+    }
+  }
+}
+
+// Returns the corners of the box around what isn't ground in a cell, in pixels from its anchor.
+fn drawn_bounds(page: Picture, guide: Guide, frame: Int, row: Int) -> (Point, Point) {
+  var low = point(guide.cell_width, guide.cell_height), high = point(0, 0)
+  for y in 0..guide.cell_height {
+    for x in 0..guide.cell_width {
+      if is_ground(page.at(frame * guide.cell_width + x, row * guide.cell_height + y)) { continue }
+      (low, high) = (low.min(point(x, y)), high.max(point(x + 1, y + 1)))
+    }
+  }
+
+  (low - guide.anchor, high - guide.anchor)
 }
