@@ -27,7 +27,21 @@ test "the rivals attempt a silhouette that's supplied" with scenarios {
     expect run.stdout.count(": flag pole, ") == 2
     expect read_file_bytes("night/sprites/sheets.json")?.utf8_lossy().count(".ppm") == 2 * 7
     expect read_file_bytes("night/results.ppm") is some(sheet) and sheet.starts_with("P6\n")
+    check_guides("night/sprites")
   })
+}
+
+// The saved guide has to describe the saved sheets.
+fn check_guides(folder: Str) {
+  saved = read_file_bytes("{folder}/sheets.json") else panic("there's no guide")
+  guides = json.decode<List<sprites.Guide>>(saved.utf8_lossy()) catch e { panic("{e}") }
+  expect Set.of(guides.map(guide => guide.file)).size == guides.size
+  for guide in guides {
+    header = "P6\n{guide.frames * guide.cell_width} {guide.directions * guide.cell_height}\n"
+    expect read_file_bytes("{folder}/{guide.file}") is some(sheet) and sheet.starts_with(header)
+    expect guide.step_after_frame.map(row => row.size)
+      == List.filled(guide.directions, guide.frames)
+  }
 }
 
 test "the rival who lasts longer is printed first, though they entered second" with scenarios {

@@ -129,3 +129,49 @@ fn drawn_bounds(page: Picture, guide: Guide, frame: Int, row: Int) -> (Point, Po
 
   (low - guide.anchor, high - guide.anchor)
 }
+
+test "played by the guide, nobody's planted foot slides, even across the loop's join" {
+  (entry, action) = (samples.found(each(1, 2)), each(Action.all.filter(kind => kind != :skid)))
+  (frames, directions) = each((2, 1), (7, 3), (24, 2))
+  guide = sheet(entry, action, Layout { frames, directions, scale: 8 }).guide
+  feet = action.frames(entry, frames).map(scene => scene.figures.flat_map(measure.heels_and_toes))
+  var checked = List.filled(feet[0].size, 0), checked_at_join = copy checked
+  for frame in 0..if guide.loops { frames } else { frames - 1 } {
+    next = (frame + 1) % frames
+    for foot in planted_after(entry, action, frame, frames) {
+      for row in 0..directions {
+        (right, upward) = screen_axes(row, directions)
+        shift = feet[next][foot] - feet[frame][foot]
+        in_cell = vectors.vec2(shift.dot(right), -shift.dot(upward)) * 8.0
+        expect (in_cell + guide.step_after_frame[row][frame]).length() < 0.001
+      }
+
+      checked[foot] += 1
+      checked_at_join[foot] += Int(next == 0)
+    }
+  }
+
+  // Each figure has four of these places, and the last figure is the friend or the parent.
+  if frames > 2 and action is not :dance { expect checked.last_items(4).all(count => count > 0) }
+  if frames > 2 and action is :carried { expect checked_at_join.last_items(4).sum() > 0 }
+}
+
+// Returns which heels and toes are on the ground all the way from one frame to the next.
+fn planted_after(entry: Entry, action: Action, frame: Int, frames: Int) -> List<Int> {
+  intervals = if action.loops { frames } else { frames - 1 }
+  times = List.filled_by(9, i => (F64(frame) + F64(i) / 8.0) / F64(intervals))
+  feet = action.scenes(entry, times).map(scene => scene.figures.flat_map(measure.heels_and_toes))
+  List.filled_by(feet[0].size, foot => foot).filter(foot => feet.all(now => now[foot].y < 1e-6))
+}
+
+// A sprinter is in the air at the join, so no planted foot can show a wrong step there.
+test "a sprint moves on steadily through the join, and a skid ends at a stop" {
+  (entry, layout) = (samples.found(1), Layout { frames: each(2, 5), directions: 3, scale: 8 })
+  for moves in sheet(entry, :sprint, layout).guide.step_after_frame {
+    expect moves.size == layout.frames and moves[0].length() > 1.0
+    expect moves.all(move => (move - moves[0]).length() < 0.002)
+  }
+
+  skid = sheet(entry, :skid, layout).guide.step_after_frame[0]
+  expect (skid.sum(move => move.x) - 0.8 * 8.0).abs() < 0.005 and skid.last() == point(0, 0)
+}
