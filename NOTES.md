@@ -14,7 +14,7 @@
 
 ## Other rules
 - The sun circles at 15° an hour, and is 4° high at midnight. A disguise that lasts until 03:00 is never caught.
-- The parents' eyes follow a shadow as it slides along the wall and sinks over its foot, so only a change of shape counts against it.
+- The parents' eyes follow a shadow as it slides along the wall and sinks over its foot, so only a change of shape counts against it. They ignore the shadow of the feet and ankles, which is already on the ground at midnight.
 - Hats, hair, smocks and props take up room as bodies do. Things that touch may press 1 cm into each other.
 - In the pose, each joint moves only as far as there's room, so children in a tight disguise wobble and stretch less.
 - A tie in survival goes to the better likeness over the whole night.

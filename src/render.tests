@@ -1,5 +1,9 @@
 import ./camera { Camera }
-import ./geometry { vec }
+import ./geometry { about_y, vec }
+import ./mask { side }
+import ./samples
+import ./scenery
+import ./shadow
 import ./sun
 
 const red: solid.Finish = :paint(color(0xff0000))
@@ -34,4 +38,70 @@ test "a ball covers the same area from every direction, near or far" {
   view = Camera(each(0.0, 45.0, 200.0), 25.0, 20.0).view_around(solids, sun.direction(720))
   area = photograph(solids, sun.direction(720), view).pixels.count(pixel => pixel.blue < 108)
   expect (area - 314).abs() <= 8
+}
+
+test "all night, the parents judge the shadow that's drawn, on the wall or on the ground" {
+  solids = samples.found(each(0..samples.found_count)).disguise.solids()
+  minute = each(0, 50, 100, 150, 179)
+  on_ground = check_judged_shadow(solids, minute)
+  expect if minute == 0 { on_ground == 0 } else { minute < 150 or on_ground > 10 }
+}
+
+test "they count each cell of it that's drawn off the edge of their grid" {
+  solids =
+    samples.found(1).disguise.solids().map(piece => piece.moved(about_y(0.0), vec(1.0, 0.0, 0.0)))
+  minute = each(0, 179)
+  _ = check_judged_shadow(solids, minute)
+  expect shadow.cast(solids, minute).stray > 20
+}
+
+// Looks at the very spot where each cell's sunbeam lands, which is a point and not a whole pixel,
+// so the two have to agree exactly. Returns how many of the dark cells are on the ground.
+fn check_judged_shadow(children: [Solid], minute: Int) -> Int {
+  (judged, toward_sun) = (shadow.cast(children, minute), sun.direction(minute))
+  solids = scenery.house() + children
+  studios = [36.0, -40.0, 70.0].map(yaw => {
+    view = Camera(yaw, 14.0, 80.0).view(point(0, 0), point(1, 1))
+    Studio {
+      view,
+      sun: toward_sun,
+      sight: Beam(solids, view.camera.axes.z),
+      light: Beam(solids, toward_sun),
+    }
+  })
+
+  var on_ground = 0, strays = 0, hidden = 0
+  for y in 0..side {
+    for x in -5..side + 24 {
+      spot = landing(x, y, toward_sun)
+      is_dark = studios.filter_map(studio => studio.is_shaded(spot)).first() else {
+        hidden += 1
+        continue
+      }
+
+      if 0 <= x < side { expect judged.has(x, y) == is_dark } else { strays += Int(is_dark) }
+      on_ground += Int(is_dark and spot.y < 1e-9)
+    }
+  }
+
+  expect strays == judged.stray and hidden <= 5
+  on_ground
+}
+
+// The cells are 4 cm apart, and the grid's bottom edge is on the foot of the wall at midnight.
+fn landing(column: Int, row: Int, toward_sun: Vec) -> Vec {
+  foot = scenery.wall_distance * F64(4.0).to_radians().tan()
+  cell = vec(0.04 * (F64(column) - 31.5), foot + 0.04 * (F64(row) + 0.5), 0.0)
+  cell - toward_sun * min(scenery.wall_distance / toward_sun.z, cell.y / toward_sun.y)
+}
+
+// It's none if a child is in the camera's way.
+fn Studio.is_shaded(self, spot: Vec) -> Bool? {
+  toward_camera = @view.camera.axes.z
+  if @sight.is_blocked(Ray { from: spot + toward_camera * 1e-6, direction: toward_camera }) {
+    return none
+  }
+
+  seen = @sample(@view.anchor + @view.camera.project(spot))
+  seen.blue > seen.red + 0.2
 }
