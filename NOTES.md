@@ -19,6 +19,7 @@
 - In the pose, each joint moves only as far as there's room, so children in a tight disguise wobble and stretch less.
 - A tie in survival goes to the better likeness over the whole night.
 - The grids in sprites/ are lit by the 18:00 sun, so that each whole shadow fits in its cell. The disguises only read on the wall, in the other sheets.
+- A picture at the wall grows if it has to, so that it shows the whole of each child, prop and shadow.
 - Rivals take the things in turn, starting with the reindeer, the spruce and the signpost. Supplied silhouettes replace those, and there can't be more of them than rivals.
 - Each village thing has a few props to choose from, and a supplied one has them all.
 - A supplied silhouette is cropped, stood on the ground and scaled to between 1.1 and 2.3 m. A text mark is square, and `X`, `x`, `*` and `@` are dark too.

@@ -2,7 +2,7 @@
 import vectors
 import ./geometry { Turn, Vec, about_x, about_y, up }
 import ./picture { Point, point }
-import ./solid { Ray, Solid }
+import ./solid { Ray, Shape, Solid }
 
 // It looks along the -z of its axes. `scale` is in pixels to a meter.
 pub data Camera { axes: Turn, scale: F64 }
@@ -33,23 +33,50 @@ pub fn Camera.view(self, low: Point, high: Point) -> View {
   }
 }
 
-// Frames the solids and the whole of their shadows on open ground, with a clear border.
-pub fn Camera.view_around(self, solids: [Solid], sun: Vec) -> View {
-  var low = point(0, 0), high = point(0, 0)
-  for (right, upward) in [(@axes.x, @axes.y), (of_shadow(@axes.x, sun), of_shadow(@axes.y, sun))] {
-    for piece in solids {
-      (across, along) = (piece.shape.extent(right), piece.shape.extent(upward))
-      low = low.min(vectors.vec2(across.0, along.0))
-      high = high.max(vectors.vec2(across.1, along.1))
-    }
-  }
+// A rectangle that grows to hold what has to be seen. Its corners are as `view` takes them.
+pub data Frame { camera: Camera, low: Point, high: Point }
 
-  border = point(3, 3) / @scale
-  @view(low - border, high + border)
+// The points that are `distance` along `normal` from the origin.
+pub data Plane { normal: Vec, distance: F64 }
+
+pub fn Frame.include(edit self, shape: Shape) {
+  @stretch(shape.extent(@camera.axes.x), shape.extent(@camera.axes.y))
 }
 
-// A point is as far along the result as its shadow on the ground is along `axis`.
-fn of_shadow(axis: Vec, sun: Vec) -> Vec { axis - up * (sun.dot(axis) / sun.y) }
+pub fn Frame.include_shadow(edit self, shape: Shape, sun: Vec, plane: Plane) {
+  @stretch(
+    shadow_extent(shape, @camera.axes.x, sun, plane),
+    shadow_extent(shape, @camera.axes.y, sun, plane),
+  )
+}
+
+// This leaves a clear border.
+fn Frame.stretch(edit self, across: (F64, F64), upward: (F64, F64)) {
+  border = point(3, 3) / @camera.scale
+  @low = @low.min(vectors.vec2(across.0, upward.0) - border)
+  @high = @high.max(vectors.vec2(across.1, upward.1) + border)
+}
+
+pub fn Frame.view(self) -> View { @camera.view(@low, @high) }
+
+// Returns how far a shape's shadow on a plane starts and ends along `axis`.
+pub fn shadow_extent(shape: Shape, axis: Vec, sun: Vec, plane: Plane) -> (F64, F64) {
+  slant = sun.dot(axis) / sun.dot(plane.normal)
+  (start, end) = shape.extent(axis - plane.normal * slant)
+  (start + slant * plane.distance, end + slant * plane.distance)
+}
+
+// Frames the solids and the whole of their shadows on open ground.
+pub fn Camera.view_around(self, solids: [Solid], sun: Vec) -> View {
+  var frame = Frame { camera: self, low: point(0, 0), high: point(0, 0) }
+  frame.stretch((0.0, 0.0), (0.0, 0.0))
+  for piece in solids {
+    frame.include(piece.shape)
+    frame.include_shadow(piece.shape, sun, Plane { normal: up, distance: 0.0 })
+  }
+
+  frame.view()
+}
 
 pub fn View.ray(self, pixel: Point) -> Ray {
   offset = (pixel - @anchor) / @camera.scale

@@ -1,9 +1,12 @@
 // Slow, plain measurements of solids, for tests to hold the program's quick ones against.
 import ./body { Skeleton }
+import ./camera { View }
 import ./figure { Figure, Part }
 import ./geometry { Vec, unit, up, vec }
-import ./picture { color }
+import ./picture { color, point }
+import ./render
 import ./solid { Block, Shape, Solid }
+import ./sun
 
 // These are spread evenly over a sphere.
 const directions: List<Vec> = List.filled_by(60, i => {
@@ -135,4 +138,23 @@ fn joint_of(part: Part, bones: Skeleton) -> Vec? {
 
 pub fn are_equal(a: [F64], b: [F64]) -> Bool {
   a.size == b.size and every i, length in a { (length - b[i]).abs() < 1e-9 }
+}
+
+// Returns whether the children are in a picture, with neither they nor their shadows on its edge.
+pub fn is_whole(children: [Solid], scenery: [Solid], minute: Int, view: View) -> Bool {
+  edges: List<View> = [
+    View { ..view, width: 1 },
+    View { ..view, height: 1 },
+    View { ..view, width: 1, anchor: view.anchor - point(view.width - 1, 0) },
+    View { ..view, height: 1, anchor: view.anchor - point(0, view.height - 1) },
+  ]
+  toward_sun = sun.direction(minute)
+  children.all(piece => {
+    at = view.anchor + view.camera.project(piece.shape.center())
+    0.0 < at.x < F64(view.width) and 0.0 < at.y < F64(view.height)
+  })
+    and edges.all(edge => {
+      render.photograph(scenery + children, toward_sun, edge)
+        == render.photograph(scenery, toward_sun, edge)
+    })
 }

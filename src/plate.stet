@@ -1,5 +1,5 @@
 // What the captioned sheets have in common.
-import ./camera { Camera, View }
+import ./camera { Camera, Frame, View }
 import ./lettering { Pen }
 import ./picture { Picture, color, point }
 import ./render
@@ -25,6 +25,15 @@ pub fn titled(width: Size, height: Size, title: Str, subtitle: Str) -> Picture {
 
 // The camera stands to one side, so that the children don't hide their own shadow.
 pub fn lane_camera(scale: F64) -> Camera { Camera(36.0, 14.0, scale) }
+
+// Widens a frame, if it has to, for `at_the_wall` to show all of these solids and their shadows.
+pub fn make_room(edit frame: Frame, solids: [Solid], minute: Int) {
+  toward_sun = sun.direction(minute)
+  for Solid { shape, .. } in solids {
+    frame.include(shape)
+    frame.include_shadow(shape, toward_sun, scenery.backstop(shape, toward_sun))
+  }
+}
 
 pub fn at_the_wall(solids: [Solid], minute: Int, view: View) -> Picture {
   render.photograph(scenery.house() + solids, sun.direction(minute), view)

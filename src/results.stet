@@ -1,5 +1,6 @@
 // The results, as a sheet and as text. Both take the entries from the winner down.
 import vectors { vec2 }
+import ./camera { Frame, View }
 import ./contest { Entry, clock, night_minutes, pass_mark }
 import ./lettering { Pen }
 import ./mask { Mask, side }
@@ -23,7 +24,7 @@ pub fn summary(entries: [Entry]) -> List<Text> {
 pub fn sheet(entries: [Entry], seed: Int) -> Picture {
   proved require contest.is_winner_first(entries)
 
-  view = plate.lane_camera(80.0).view(vec2(-1.1, -0.5), vec2(3.9, 2.6))
+  view = view_for(entries)
   row_height = view.height + 44
   var page = plate.titled(
     notes_width + photo_minutes.size * (view.width + gap) - gap,
@@ -44,6 +45,15 @@ pub fn sheet(entries: [Entry], seed: Int) -> Picture {
   }
 
   page
+}
+
+fn view_for(entries: [Entry]) -> View {
+  var frame = Frame { camera: plate.lane_camera(80.0), low: vec2(-1.1, -0.5), high: vec2(3.9, 2.6) }
+  for entry in entries {
+    for minute in photo_minutes { plate.make_room(edit frame, entry.disguise.solids(), minute) }
+  }
+
+  frame.view()
 }
 
 fn write_notes(edit page: Picture, entry: Entry, rank: Int, corner: Point) {

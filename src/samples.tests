@@ -54,6 +54,24 @@ pub fn found(number: Int) -> Entry {
   perfect(line.rival, line.thing_name, line.disguise)
 }
 
+// A pair at one end of the parents' grid or the other, with a rider who holds an oar by its butt.
+// They're as far out and as tall as any that a silhouette could ask for.
+pub fn outlier(x: F64) -> Entry {
+  rival = gang.gather(1, 1)[0]
+  var star = standing(rival.child.looks, 0.0, 0.0)
+  star.props[0] = :oar
+  star.pose.arms[0] = body.Arm { spread: 0.5, grip: body.Grip { dip: 0.1 } }
+  friend = disguise.braced(standing(rival.friend.looks, x, 0.5))
+  perfect(rival, "mast", Disguise { star, help: :carrying(friend) })
+}
+
+expect outlier(each(-0.8, 0.8)).disguise.flaw() == none
+
+// These are the disguises that a picture has to find room for.
+pub fn awkward() -> List<Entry> {
+  List.filled_by(found_count, found) + [outlier(-0.8), outlier(0.8)]
+}
+
 test "the recorded disguises can still be held" {
   held = found(each(0..found_count)).disguise
   expect held.flaw() is none and measure.intrusion(held.figures()) == none

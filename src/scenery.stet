@@ -1,8 +1,9 @@
 // The white card village. Children pose at the origin, with a house's blank wall behind them.
 import math { pi }
+import ./camera { Plane }
 import ./geometry { Vec, about_x, about_y, up, vec }
 import ./picture { color }
-import ./solid { Finish, Solid }
+import ./solid { Finish, Shape, Solid }
 
 pub const wall_distance = 2.2
 
@@ -11,10 +12,18 @@ const gray_card: Finish = :card(color(0xcfd6e0))
 const paper: Finish = :paint(color(0xdcebe0))
 const dowel: Finish = :wood(color(0xd9b887), vec(1.0, 0.0, 0.0))
 
-const wall_start = -2.6
+pub const wall_start = -2.6
 const wall_end = 4.6
 const wall_height = 2.75
 const house_depth = 2.6
+
+// Returns an upright plane that a shape's shadow gets no farther than. That's the wall, unless some
+// of the shadow goes over the eaves and up the roof.
+pub fn backstop(shape: Shape, toward_sun: Vec) -> Plane {
+  wall = Plane { normal: vec(0.0, 0.0, 1.0), distance: -wall_distance }
+  (_, top) = camera.shadow_extent(shape, up, toward_sun, wall)
+  Plane { ..wall, distance: wall.distance - max(top - wall_height, 0.0) }
+}
 
 fn box(finish: Finish, low: Vec, high: Vec) -> Solid {
   finish.block(low.mix(high, 0.5), about_y(0.0), (high - low) / 2)

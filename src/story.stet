@@ -2,10 +2,12 @@
 // sun.
 import vectors { vec2 }
 import ./action { Action }
+import ./camera { Frame, View }
 import ./contest { Entry }
 import ./geometry { about_y, vec }
 import ./picture { Picture, point }
 import ./plate { margin }
+import ./scenery
 import ./solid { Solid }
 import ./sun
 
@@ -13,7 +15,8 @@ const frames = 8
 const gap = 6
 
 pub fn sheet(entry: Entry) -> Picture {
-  view = plate.lane_camera(76.0).view(vec2(-1.9, -0.5), vec2(2.5, 2.7))
+  rows = storyboard(entry)
+  view = view_for(rows)
   row_height = view.height + 36
   var page = plate.titled(
     frames * (view.width + gap) - gap,
@@ -24,7 +27,7 @@ pub fn sheet(entry: Entry) -> Picture {
   for row, action in Action.all {
     top = plate.title_height + row * row_height
     plate.caption.write(edit page, action.title, point(margin, top))
-    for column, solids in staged(entry, action) {
+    for column, solids in rows[row] {
       page.paste(
         plate.at_the_wall(solids, sun.midnight, view),
         margin + column * (view.width + gap),
@@ -36,8 +39,35 @@ pub fn sheet(entry: Entry) -> Picture {
   page
 }
 
+// It has the solids in each frame of one action.
+type Row = List<List<Solid>>
+
+// If a run-up would start beyond the wall's end, where a shadow stretches far out of the picture,
+// the whole story is moved along the wall.
+fn storyboard(entry: Entry) -> List<Row> {
+  rows = Action.all.map(action => staged(entry, action))
+  along_wall = vec(1.0, 0.0, 0.0)
+  var shift = 0.0
+  for piece in rows.flat_map(row => row.flat_map(solids => solids)) {
+    shift = max(shift, scenery.wall_start + 0.05 - piece.shape.extent(along_wall).0)
+  }
+
+  rows.map(
+    row => row.map(solids => solids.map(piece => piece.moved(about_y(0.0), along_wall * shift)))
+  )
+}
+
+fn view_for(rows: [Row]) -> View {
+  var frame = Frame { camera: plate.lane_camera(76.0), low: vec2(-1.9, -0.5), high: vec2(2.5, 2.7) }
+  for row in rows {
+    for solids in row { plate.make_room(edit frame, solids, sun.midnight) }
+  }
+
+  frame.view()
+}
+
 // The house stands still, so here the children really cover the ground.
-fn staged(entry: Entry, action: Action) -> List<List<Solid>> {
+fn staged(entry: Entry, action: Action) -> Row {
   distance = action.scene(entry, 1.0).travel
   start = if action.loops { -distance / 2.0 } else { -distance }
   turn = about_y(if action is :dance { -1.25 } else { 0.0 })  // Dancers face their audience.

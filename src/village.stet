@@ -1,6 +1,7 @@
 // The whole gang along the lane at midnight, two to a house, with a parent around the last corner.
 import vectors { vec2 }
 import ./body { Arm, Pose }
+import ./camera { View }
 import ./contest { Entry }
 import ./figure { Figure }
 import ./gang
@@ -47,12 +48,16 @@ fn peering_parent(spot: Vec) -> Figure {
   }
 }
 
+fn view_for(rivals: Size) -> View {
+  lens = plate.lane_camera(90.0)
+  far_end = lens.project(house_place((rivals - 1) / 2)) / lens.scale
+  lens.view(vec2(-2.6, -1.4 - far_end.y), vec2(10.2 + far_end.x, 5.5))
+}
+
 pub fn sheet(entries: [Entry]) -> Picture {
   require entries.size > 0
 
-  lens = plate.lane_camera(90.0)
-  far_end = lens.project(house_place((entries.size - 1) / 2)) / lens.scale
-  view = lens.view(vec2(-2.6, -1.4 - far_end.y), vec2(10.2 + far_end.x, 5.5))
+  view = view_for(entries.size)
   var page =
     plate.titled(view.width, view.height, "The village at midnight", "Nobody here but shadows")
   page.paste(
@@ -61,7 +66,7 @@ pub fn sheet(entries: [Entry]) -> Picture {
     title_height,
   )
   for i, entry in entries {
-    feet = point(margin, title_height) + view.anchor + lens.project(rival_place(i))
+    feet = point(margin, title_height) + view.anchor + view.camera.project(rival_place(i))
     plate.caption.write(edit page, entry.rival.child.name, feet + point(-24, 30))
   }
 

@@ -1,3 +1,4 @@
+import ./measure
 import ./samples
 import ./solid { Ray }
 
@@ -16,4 +17,15 @@ test "no house, tree or neighbor takes a rival's sunlight" {
       if piece.shape.entry(beam) is some(hit) and hit.distance > 0.0 { expect own.has(piece) }
     }
   }
+}
+
+test "the village's picture cuts off no rival, and no rival's shadow" {
+  entries = List.filled(each(1, 2, 5, 12), samples.outlier(each(-0.8, 0.8)))
+  var children = List<Solid>()
+  for i, entry in entries {
+    children.append(placed(entry.disguise.solids(), rival_place(i)))
+  }
+
+  houses = model(entries).filter(piece => not children.has(piece))
+  expect measure.is_whole(children, houses, sun.midnight, view_for(entries.size))
 }
