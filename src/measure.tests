@@ -3,7 +3,9 @@ import ./body { Skeleton }
 import ./camera { View }
 import ./figure { Figure, Part }
 import ./geometry { Vec, unit, up, vec }
-import ./picture { color, point }
+import ./lettering { Pen }
+import ./picture { Picture, color, point }
+import ./plate
 import ./render
 import ./solid { Block, Shape, Solid }
 import ./sun
@@ -157,4 +159,23 @@ pub fn is_whole(children: [Solid], scenery: [Solid], minute: Int, view: View) ->
       render.photograph(scenery + children, toward_sun, edge)
         == render.photograph(scenery, toward_sun, edge)
     })
+}
+
+pub fn has_picture(page: Picture, part: Picture, left: Int, top: Int) -> Bool {
+  every y in 0..part.height {
+    every x in 0..part.width { page.at(left + x, top + y) == part.at(x, y) }
+  }
+}
+
+// Returns whether a page has this text on clean paper, with nothing just after it.
+pub fn has_words(page: Picture, pen: Pen, text: Str, left: Int, top: Int) -> Bool {
+  width = (0.92 * pen.size * F64(text.size + 2)).to_int_clamped()
+  height = pen.size.to_int_clamped() + 2
+
+  // It's written in the same place, since a stroke's edge can round differently in another.
+  var label = Picture(left + width, top + height, plate.paper)
+  pen.write(edit label, text, point(left, top))
+  every y in top - 2..label.height {
+    every x in left - 2..label.width { page.at(x, y) == label.at(x, y) }
+  }
 }

@@ -1,4 +1,5 @@
 import ./measure
+import ./render
 import ./samples
 
 test "the skid stops on the spot where the snap begins" (seed: u16) {
@@ -17,5 +18,27 @@ test "no frame of a story cuts off a child, a prop or a shadow" {
     for solids in row {
       expect measure.is_whole(solids, scenery.house(), sun.midnight, view)
     }
+  }
+}
+
+test "each row of a story shows the action that it's captioned with" {
+  set_time_limit(120s)
+  entry = samples.found(3)
+  (page, view) = (sheet(entry), view_for(storyboard(entry)))
+  expect measure.has_words(
+    page,
+    plate.caption,
+    "pump, all alone, never caught",
+    margin,
+    margin + 46,
+  )
+  for row, action in Action.all {
+    top = plate.title_height + row * (view.height + 36)
+    expect measure.has_words(page, plate.caption, action.title, margin, top)
+
+    column = row + 1
+    photo =
+      render.photograph(scenery.house() + staged(entry, action)[column], sun.direction(0), view)
+    expect measure.has_picture(page, photo, margin + column * (view.width + gap), top + 20)
   }
 }
