@@ -15,6 +15,10 @@ import ./story
 import ./thing { Thing }
 import ./village
 
+// A seed can only repeat if nothing else that varies gets in.
+claim never uses Clock
+claim never uses Random
+
 // Makes sprite sheets of children whose shadows pass for village things, and saves them in FOLDER.
 data Options {
   folder: cli.File,
