@@ -60,7 +60,7 @@ test "they count each cell of it that's drawn off the edge of their grid" {
 fn check_judged_shadow(children: [Solid], minute: Int) -> Int {
   (judged, toward_sun) = (shadow.cast(children, minute), sun.direction(minute))
   solids = scenery.house() + children
-  studios = [36.0, -40.0, 70.0].map(yaw => {
+  studios = [36.0, -40.0, 70.0, -75.0, 0.0].map(yaw => {
     view = Camera(yaw, 14.0, 80.0).view(point(0, 0), point(1, 1))
     Studio {
       view,
@@ -70,16 +70,22 @@ fn check_judged_shadow(children: [Solid], minute: Int) -> Int {
     }
   })
 
+  // Look farther beyond the grid as the night goes on, since a shadow spreads.
   var on_ground = 0, strays = 0, hidden = 0
-  for y in 0..side {
-    for x in -5..side + 24 {
+  for y in 0..side + minute / 20 {
+    for x in -5 - minute / 7..side + 24 {
       spot = landing(x, y, toward_sun)
       is_dark = studios.filter_map(studio => studio.is_shaded(spot)).first() else {
-        hidden += 1
+        hidden += Int(y < side)
         continue
       }
 
-      if 0 <= x < side { expect judged.has(x, y) == is_dark } else { strays += Int(is_dark) }
+      if 0 <= x < side and y < side {
+        expect judged.has(x, y) == is_dark
+      } else {
+        strays += Int(is_dark)
+      }
+
       on_ground += Int(is_dark and spot.y < 1e-9)
     }
   }
@@ -92,7 +98,16 @@ fn check_judged_shadow(children: [Solid], minute: Int) -> Int {
 fn landing(column: Int, row: Int, toward_sun: Vec) -> Vec {
   foot = scenery.wall_distance * F64(4.0).to_radians().tan()
   cell = vec(0.04 * (F64(column) - 31.5), foot + 0.04 * (F64(row) + 0.5), 0.0)
-  cell - toward_sun * min(scenery.wall_distance / toward_sun.z, cell.y / toward_sun.y)
+
+  // A picture looks for the sun from a micrometer off the surface.
+  lift = 1e-6
+  (to_wall, to_ground) =
+    ((scenery.wall_distance - lift) / toward_sun.z, (cell.y - lift) / toward_sun.y)
+  if to_wall < to_ground {
+    cell - toward_sun * to_wall - vec(0.0, 0.0, lift)
+  } else {
+    cell - toward_sun * to_ground - up * lift
+  }
 }
 
 // It's none if a child is in the camera's way.
