@@ -84,6 +84,14 @@ test "no action puts a body or a prop in the ground" {
   }
 }
 
+test "nor does any child's bucket reach the ground, however short they are" (seed: u16) {
+  var entry = samples.entry(seed)
+  entry.disguise.star.props = [:bucket, :bucket]
+  for scene in film(entry, :sprint, 16) + film(entry, :skid, 16) + film(entry, :snap, 16)[..12] {
+    for piece in scene.solids() { expect piece.shape.extent(geometry.up).0 > -1e-6 }
+  }
+}
+
 test "however tight a real disguise is, the children can be seen to wobble and yawn" {
   entry = samples.found(each(0..samples.found_count))
   (wobbling, yawning) = (film(entry, :wobble, 8), film(entry, :yawn, 2))

@@ -2,7 +2,7 @@
 import ./contest { Entry }
 import ./disguise { Disguise, on_ground }
 import ./figure { Figure }
-import ./geometry { vec }
+import ./geometry { up, vec }
 import ./leeway { Leeway }
 import ./motion { Gait, Scene, arc, crouching, ease, hop, landing_dip, progress, ready, wave }
 import ./picture { color }
@@ -120,7 +120,21 @@ pub fn snap(entry: Entry, t: F64) -> Scene {
     height = if i == 0 and entry.disguise.help is :carrying(_) { 0.5 } else { 0.2 }
     pose = child.pose.mix(posed[i].pose, ease(progress(t, takeoff, landing)))
     child.pose = hop(pose, height, t, takeoff, landing)
+
+    // They crouch less, or leap higher, to keep a prop out of the ground.
+    lift = depth_in_ground(child)
+    child.pose = if t > takeoff {
+      child.pose.shifted(up * lift)
+    } else {
+      crouching(child.pose, -lift)
+    }
   }
 
   Scene { figures }
+}
+
+fn depth_in_ground(child: Figure) -> F64 {
+  var depth = 0.0
+  for piece in child.solids() { depth = max(depth, -piece.shape.farthest(-up).y) }
+  depth
 }

@@ -43,12 +43,17 @@ fn perfect(rival: Rival, thing_name: Str, posed: Disguise) -> Entry {
 }
 
 const recording: [u8] = embed "../poses/found.jsonl"
-pub const found_count = 14
+
+// These two once showed a bug: a prop went into the ground in the snap's crouch, and in its leap.
+const troublesome: [u8] = embed "../poses/troublesome.jsonl"
+
+pub const found_count = 16
 
 // A disguise that a full-length search really found, with all its stooping and straddling.
 pub fn found(number: Int) -> Entry {
-  line = json.decode<Found>(recording.utf8_lossy().lines()[number]) catch _ {
-    panic("poses/found.jsonl needs recording again")
+  text = concat([recording, troublesome]).utf8_lossy()
+  line = json.decode<Found>(text.lines()[number]) catch _ {
+    panic("the files in poses/ don't fit the types any more")
   }
 
   perfect(line.rival, line.thing_name, line.disguise)
