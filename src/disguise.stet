@@ -60,6 +60,7 @@ pub fn braced(carrier: Figure) -> Figure {
   carrier.posed(pose)
 }
 
+// These numbers are a close fit, since the legs have to clear any friend's shoulders and any hat.
 fn seated(rider: Figure, carrier: Figure) -> Figure {
   bones = carrier.skeleton()
   var pose = rider.pose
@@ -67,7 +68,7 @@ fn seated(rider: Figure, carrier: Figure) -> Figure {
   pose.hips = bones.neck + bones.torso.apply(vec(0.0, 0.055, -behind_head))
   pose.heading = carrier.pose.heading
   for side, out in outward {
-    at = pose.hips + bones.torso.apply(vec(1.25 * out, -1.0, 1.3) * rider.looks.build.leg_bone)
+    at = pose.hips + bones.torso.apply(vec(1.25 * out, -0.97, 1.33) * rider.looks.build.leg_bone)
     pose.feet[side] = Foot { at, heading: pose.heading }
   }
 

@@ -48,6 +48,29 @@ test "a rider who leans far back topples the friend" {
   expect Disguise { star, help: :carrying(braced(child_at(2, origin))) }.flaw() == :off_balance
 }
 
+test "the shortest legs clear the broadest shoulders" {
+  var star = child_at(1, origin), looks = star.looks
+  star.looks.build = body.Build {
+    leg_bone: 0.243,
+    arm_bone: 0.18,
+    spine: 0.342,
+    girth: each(0.095, 0.1, 0.108, 0.115),
+    head: 0.115,
+  }
+
+  looks.build = body.Build {
+    leg_bone: 0.336,
+    arm_bone: 0.24,
+    spine: 0.45,
+    girth: 0.115,
+    head: each(0.115, 0.127),
+  }
+
+  looks.hat = each(figure.Hat.all)
+  friend = Figure { looks, pose: body.standing(looks.build, origin, 0.0) }
+  expect Disguise { star, help: :carrying(braced(friend)) }.flaw() == none
+}
+
 test "a rider rests on the friend, and doesn't float" (a: Int, b: Int) {
   help: Help = :carrying(braced(child_at(b, origin)))
   figures = Disguise { star: child_at(a, origin), help }.figures()
