@@ -60,7 +60,7 @@ pub fn found(number: Int) -> Entry {
 }
 
 // A pair at one end of the parents' grid or the other, with a rider who holds an oar by its butt.
-// They're as far out and as tall as any that a silhouette could ask for.
+// They're farther out and taller than any that's recorded.
 pub fn outlier(x: F64) -> Entry {
   rival = gang.gather(1, 1)[0]
   var star = standing(rival.child.looks, 0.0, 0.0)
@@ -70,11 +70,11 @@ pub fn outlier(x: F64) -> Entry {
   perfect(rival, "mast", Disguise { star, help: :carrying(friend) })
 }
 
-expect outlier(each(-0.8, 0.8)).disguise.flaw() == none
+expect outlier(each(-1.0, 0.8)).disguise.flaw() == none
 
 // These are the disguises that a picture has to find room for.
 pub fn awkward() -> List<Entry> {
-  List.filled_by(found_count, found) + [outlier(-0.8), outlier(0.8)]
+  List.filled_by(found_count, found) + [outlier(-1.0), outlier(0.8)]
 }
 
 test "the recorded disguises can still be held" {

@@ -42,3 +42,11 @@ test "each row of a story shows the action that it's captioned with" {
     expect measure.has_picture(page, photo, margin + column * (view.width + gap), top + 20)
   }
 }
+
+test "a run-up never starts beyond the end of the wall" {
+  for row in storyboard(samples.outlier(-1.0)) {
+    for piece in row.flat_map(solids => solids) {
+      expect piece.shape.extent(vec(1.0, 0.0, 0.0)).0 > scenery.wall_start
+    }
+  }
+}

@@ -20,7 +20,7 @@ test "no house, tree or neighbor takes a rival's sunlight" {
 }
 
 test "the village's picture cuts off no rival, and no rival's shadow" {
-  entries = List.filled(each(1, 2, 5, 12), samples.outlier(each(-0.8, 0.8)))
+  entries = List.filled(each(1, 2, 5, 12), samples.outlier(each(-1.0, 0.8)))
   var children = List<Solid>()
   for i, entry in entries {
     children.append(placed(entry.disguise.solids(), rival_place(i)))
