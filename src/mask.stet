@@ -19,7 +19,13 @@ pub fn Mask.fill(edit self, row: Place, first: Place, last: Place) {
 
 pub fn Mask.is_blank(self) -> Bool { @rows.all(row => row == 0) }
 
+spec fn Mask.covers(self, inner: Mask) -> Bool {
+  every y in 0..side { (inner.rows[y] & ~@rows[y]) == 0 }
+}
+
 fn Mask.grown(self) -> Mask {
+  claim result.covers(self)
+
   var grown = Mask {}
   for y, row in @rows {
     grown.rows[y] =
@@ -72,6 +78,11 @@ pub fn likeness(shadow: Mask, thing: Mask) -> Likeness {
     shadow.stray == 0 and every y in 0..side { shadow.rows[y] == thing.rows[y] }
   }
 
+  // An exact one does score them.
+  claim if shadow.stray == 0 and shadow.rows == thing.rows and not thing.is_blank() {
+    result == 1000
+  }
+
   overlap = 4 * cells_in_both(shadow, thing)
   if overlap == 0 { return 0 }
   wrong = cells_outside(shadow, thing) + cells_outside(thing, shadow)
@@ -80,8 +91,13 @@ pub fn likeness(shadow: Mask, thing: Mask) -> Likeness {
 }
 
 fn distant_blemishes(shadow: Mask, thing: Mask) -> Size {
+  claim if shadow.rows == thing.rows { result == 0 }
+
   var count = 0, near_shadow = shadow, near_thing = thing
   for distance in 2..blemish_costs.size {
+    invariant near_shadow.covers(shadow) and near_thing.covers(thing)
+    invariant if shadow.rows == thing.rows { count == 0 }
+
     (near_shadow, near_thing) = (near_shadow.grown(), near_thing.grown())
     cells = cells_outside(shadow, near_thing) + cells_outside(thing, near_shadow)
     count += cells * (blemish_costs[distance] - blemish_costs[distance - 1])
