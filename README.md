@@ -8,11 +8,11 @@ A sprite maker for children who dodge bedtime under the midnight sun. From a see
 
 The first run takes about 40 seconds on four cores, and writes about 250 MB. It prints the ranking:
 
-    1. Sunna the fidget: reindeer, with Runa, caught at 02:25
-    2. Ante the dreamer: spruce, on Pekka's shoulders, caught at 01:48
-    3. Lasse the daredevil: signpost, with Elle, caught at 01:21
-    4. Oskar the stoic: pump, all alone, caught at 00:59
-    5. Liv the show-off: windmill, with Mikkel, caught at 00:43
+    1. Sunna the fidget: reindeer, with Runa, caught at 01:35
+    2. Ante the dreamer: spruce, on Pekka's shoulders, caught at 01:31
+    3. Oskar the stoic: pump, all alone, caught at 01:16
+    4. Lasse the daredevil: signpost, with Elle, caught at 00:58
+    5. Liv the show-off: windmill, with Mikkel, caught at 00:37
 
 | It saves | Which shows |
 |-|-|
@@ -30,11 +30,23 @@ It exits with 1 for a silhouette that it can't use, 2 for a wrong option and 3 i
 
 ## How sure it is
 **Proved:**
-- Given each minute's likeness, a disguise survives exactly until the first one under 70%, and a better likeness never gets a child caught sooner.
-- Sorting the rivals keeps each one once, and never below a rival who was caught sooner.
-- A shadow that's nowhere on its thing scores 0, and none but an exact one can score 100%. The scores in between are only tested.
+- The contest gives every rival one place, with the thing that was their turn, and a pose for their own body and their friend's.
+- Each minute's likeness, up to 03:00, is the score of that rival's disguise in that minute. Casting the shadow that's scored is only tested.
+- A disguise survives exactly until the first minute under 70%, and a better likeness never gets a child caught sooner.
+- Nobody ranks below a rival who was caught sooner, and a tie goes to the better likeness. The results sheet and the printed ranking can only be given a list in that order. What they make of it is only tested.
+- A shadow that's nowhere on its thing scores 0, and one scores 100% just when it's exact. The scores in between are only tested.
+- The program never reads the clock, or any random number that doesn't come from the seed.
 - A PPM's pixel data has every pixel in order. Its header is only tested.
 
-**Checked as it runs:** the search keeps a pose only if it's balanced and above the ground, with none of the solids that are drawn more than a centimeter inside another, except at a joint. Each frame of a landing, a wobble or a yawn passes the same check.
+**Checked as it runs:** a pose is kept only if it's balanced and above the ground, with none of the solids that are drawn more than a centimeter inside another. It's proved that every rival's disguise, and every pose of a wobble or a yawn, has passed that check. That the check itself is right is only tested, against a slow measurement of the solids. It lets a part overlap the one that it hangs from, such as a thigh and the trunk, or a prop and the forearm that holds it.
 
-**Only tested:** that shadows fall just where the solids block the sun, that the judged shadow is the one on the wall, that bones keep their lengths, that loops join and planted feet stay put, that no sprite is cut off, that silhouettes are read correctly, that the search finds passable disguises, and that a seed repeats exactly.
+**Only tested,** mostly on 16 disguises that the search really found (in poses/) and on random ones:
+- Shadows fall just where the solids block the sun, and the judged shadow is the drawn one, cell for cell, on the wall and on the ground.
+- Every drawn piece keeps its size and its place on the body, through each action and from each direction.
+- Loops join, and planted feet stay put, also when a sheet is played by its guide.
+- No action puts a body or a prop in the ground, and nobody is inside anybody as they land in the pose.
+- No child, prop or shadow is cut off in any sheet.
+- The words, charts and photographs of the results belong to the rival and the minute that they name.
+- Silhouettes are read correctly, the search finds passable disguises, and a seed repeats exactly, on one core or several.
+
+**Not checked:** collisions outside the pose. Children can pass through each other in the leap of the snap, and a prop or a hand can dip into a body as they run, dance or are carried.
