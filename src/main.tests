@@ -70,3 +70,15 @@ test "a bad silhouette is explained" with scenarios {
       == CommandResult { exit_code: 1, stderr: "shadows: lost: no such file or folder\n" }
   })
 }
+
+test "a silhouette isn't saved over, even if it has a sheet's name" with scenarios {
+  set_time_limit(120s)
+  with_tool(() => {
+    post = "P3 1 3 9  0 0 0  0 0 0  0 0 0\n"
+    write_file("results.ppm", post)
+    run = run_command(". --silhouette results.ppm {quickly}")
+    expect read_file_bytes("results.ppm")?.utf8_lossy().first_bytes(99) == post
+    expect run.exit_code == 3 and run.stdout == ""
+    expect run.stderr.contains("results.ppm") and run.stderr.contains("silhouette")
+  })
+}
