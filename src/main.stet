@@ -19,6 +19,9 @@ import ./village
 claim never uses Clock
 claim never uses Random
 
+// Every file is written by `save`.
+claim never uses files except [files.read, io.make_folders, save]
+
 // Makes sprite sheets of children whose shadows pass for village things, and saves them in FOLDER.
 data Options {
   folder: cli.File,
@@ -46,7 +49,14 @@ fn read_thing(file: cli.File) -> Thing {
   }
 }
 
+fn is_one_of(path: Path, inputs: [cli.File]) -> Bool {
+  inputs.any(input => io.is_same_file(path, input.path()))
+}
+
 fn save(folder: Path, name: Str, contents: [u8]) {
+  // Nobody's silhouette is saved over.
+  claim before io.save(path, _, _) { is_one_of(path, _) returned false }
+
   io.save("{folder}/{name}", contents, durable: false)
 }
 
