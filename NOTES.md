@@ -11,6 +11,7 @@
 4. A disguise is one that children could hold: balanced, above the ground, and with nobody inside anybody else. It stays so as they land in it, wobble and yawn.
 5. A disguise survives until the first minute that it fails, and nobody ranks below a rival who was caught sooner.
 6. The same seed and options always give the same pictures.
+7. A run never saves over a silhouette that it was given.
 
 ## Other rules
 - The sun circles at 15° an hour, and is 4° high at midnight. A disguise that lasts until 03:00 is never caught.
@@ -25,4 +26,4 @@
 - A supplied silhouette is cropped, stood on the ground and scaled to between 1.1 and 2.3 m. A text mark is square, and `X`, `x`, `*` and `@` are dark too.
 - There are at most 12 rivals, each with a color and a friend of their own.
 - Sheets are lettered in ASCII capitals. Any other character of a silhouette's name is shown as `?`.
-- A run replaces files of the same names in its folder, and leaves the others.
+- A run replaces files of the same names in its folder, and leaves the others. If one of them is a silhouette that it was given, it stops there and exits with 3.

@@ -1,5 +1,6 @@
 // The command: reads its options and silhouettes, holds the contest, and saves the pictures.
 import cli
+import error
 import io
 import json
 import printf
@@ -42,7 +43,7 @@ fn read_thing(file: cli.File) -> Thing {
   Thing(thing.name_from(file.text()), io.read(file.path())) catch e {
     message = match e {
       drawing.Problem(problem) => "{file.text()}: {problem.message}"
-      io.Error(error) => "{error.unquoted()}"
+      io.Error(reason) => "{reason.unquoted()}"
     }
 
     fail BadSilhouette { message }
@@ -53,40 +54,45 @@ fn is_one_of(path: Path, inputs: [cli.File]) -> Bool {
   inputs.any(input => io.is_same_file(path, input.path()))
 }
 
-fn save(folder: Path, name: Str, contents: [u8]) {
+fn save(folder: Path, name: Str, contents: [u8], inputs: [cli.File]) {
   // Nobody's silhouette is saved over.
-  claim before io.save(path, _, _) { is_one_of(path, _) returned false }
+  claim before io.save(path, _, _) { is_one_of(path, inputs) returned false }
 
-  io.save("{folder}/{name}", contents, durable: false)
+  file: Path = "{folder}/{name}"
+  if is_one_of(file, inputs) {
+    fail error.other("saving {name} would replace a silhouette, so move it or use another folder")
+  }
+
+  io.save(file, contents, durable: false)
 }
 
-fn save_sprites(folder: Path, entries: [Entry], layout: Layout) {
+fn save_sprites(folder: Path, entries: [Entry], layout: Layout, inputs: [cli.File]) {
   io.make_folders(folder)
   var guides = List<sprites.Guide>()
   for entry in entries {
     for action in Action.all {
       sheet = sprites.sheet(entry, action, layout)
-      save(folder, sheet.guide.file, sheet.picture.to_ppm())
+      save(folder, sheet.guide.file, sheet.picture.to_ppm(), inputs)
       guides.push(sheet.guide)
     }
   }
 
-  save(folder, "sheets.json", json.pretty(json.encode(guides)) + "\n")
+  save(folder, "sheets.json", json.pretty(json.encode(guides)) + "\n", inputs)
 }
 
 fn make_everything(options: Options, things: [Thing]) {
-  folder = options.folder.path()
+  (folder, inputs) = (options.folder.path(), options.silhouette)
   io.make_folders(folder)
   entries =
     contest.hold(gang.gather(options.seed, options.gang), things, options.effort, options.seed)
-  save(folder, "results.ppm", results.sheet(entries, options.seed).to_ppm())
-  save(folder, "village.ppm", village.sheet(entries).to_ppm())
+  save(folder, "results.ppm", results.sheet(entries, options.seed).to_ppm(), inputs)
+  save(folder, "village.ppm", village.sheet(entries).to_ppm(), inputs)
   for entry in entries {
-    save(folder, "{entry.rival.child.name.lower_ascii()}.ppm", story.sheet(entry).to_ppm())
+    save(folder, "{entry.rival.child.name.lower_ascii()}.ppm", story.sheet(entry).to_ppm(), inputs)
   }
 
   layout = Layout { frames: options.frames, directions: options.directions, scale: options.scale }
-  save_sprites("{folder}/sprites", entries, layout)
+  save_sprites("{folder}/sprites", entries, layout, inputs)
   for line in results.summary(entries) { Console.print(printf.replace_control_chars(line)) }
 }
 
