@@ -1,5 +1,7 @@
 // These tests run the real main on a simulated machine.
+import system { FakeDisk }
 import server/scenarios { CommandResult, read_file_bytes, run_command, write_file }
+import ./samples
 
 fn with_tool(scene: fn()) {
   scenarios.run(main, autostart: false, files: [("taken", "")], scene)
@@ -27,18 +29,18 @@ test "the rivals attempt a silhouette that's supplied" with scenarios {
     expect run.stdout.count(": flag pole, ") == 2
     expect read_file_bytes("night/sprites/sheets.json")?.utf8_lossy().count(".ppm") == 2 * 7
     expect read_file_bytes("night/results.ppm") is some(sheet) and sheet.starts_with("P6\n")
-    check_guides("night/sprites")
+    check_guides(name => read_file_bytes("night/sprites/{name}"))
   })
 }
 
 // The saved guide has to describe the saved sheets.
-fn check_guides(folder: Str) {
-  saved = read_file_bytes("{folder}/sheets.json") else panic("there's no guide")
+fn check_guides(read_saved: fn(Str) -> List<u8>?) {
+  saved = read_saved("sheets.json") else panic("there's no guide")
   guides = json.decode<List<sprites.Guide>>(saved.utf8_lossy()) catch e { panic("{e}") }
   expect Set.of(guides.map(guide => guide.file)).size == guides.size
   for guide in guides {
     header = "P6\n{guide.frames * guide.cell_width} {guide.directions * guide.cell_height}\n"
-    expect read_file_bytes("{folder}/{guide.file}") is some(sheet) and sheet.starts_with(header)
+    expect read_saved(guide.file) is some(sheet) and sheet.starts_with(header)
     expect guide.step_after_frame.map(row => row.size)
       == List.filled(guide.directions, guide.frames)
   }
@@ -81,4 +83,16 @@ test "a silhouette isn't saved over, even if it has a sheet's name" with scenari
     expect run.exit_code == 3 and run.stdout == ""
     expect run.stderr.contains("results.ppm") and run.stderr.contains("silhouette")
   })
+}
+
+fn save_small_sprites(frames: FrameCount) {
+  save_sprites("sprites", [samples.entry(0)], Layout { frames, directions: 1, scale: 8 }, [])
+}
+
+test "a run that stops partway leaves no guide to sheets that it has replaced"
+    with Fs, Disk, FileInfo, FileControl = FakeDisk.new() {
+  save_small_sprites(2)
+  Fs.denied = ["sprites/{samples.entry(0).rival.child.name.lower_ascii()}-yawn.ppm"]
+  expect save_small_sprites(3) fails _
+  check_guides(name => Fs.files.get("sprites/{name}"))
 }
