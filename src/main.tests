@@ -96,3 +96,12 @@ test "a run that stops partway leaves no guide to sheets that it has replaced"
   expect save_small_sprites(3) fails _
   check_guides(name => Fs.files.get("sprites/{name}"))
 }
+
+test "whichever change to the disk fails, the guide fits the sheets"
+    with Fs, Disk, FileInfo, FileControl = FakeDisk.new() {
+  set_time_limit(120s)
+  save_small_sprites(2)
+  Fs.failing_changes = [each(0..Fs.changes_tried)]
+  save_small_sprites(3) catch _ {}
+  check_guides(name => Fs.files.get("sprites/{name}"))
+}
