@@ -27,3 +27,4 @@
 - There are at most 12 rivals, each with a color and a friend of their own.
 - Sheets are lettered in ASCII capitals. Any other character of a silhouette's name is shown as `?`.
 - A run replaces files of the same names in its folder, and leaves the others. If one of them is a silhouette that it was given, it stops there and exits with 3.
+- sheets.json is an empty list from before the first sprite sheet is saved until after the last, so a run that stops partway leaves no false guide. Nothing is synced, so after a power cut, run it again.

@@ -47,6 +47,7 @@ It exits with 1 for a silhouette that it can't use, 2 for a wrong option and 3 i
 - Loops join, and planted feet stay put, also when a sheet is played by its guide.
 - No action puts a body or a prop in the ground, and nobody is inside anybody as they land in the pose.
 - No child, prop or shadow is cut off in any sheet.
+- The guide fits the sheets beside it, even after a run that couldn't save them all.
 - The words, charts and photographs of the results belong to the rival and the minute that they name.
 - Silhouettes are read correctly, the search finds passable disguises, and a seed repeats exactly, on one core or several.
 

@@ -66,8 +66,15 @@ fn save(folder: Path, name: Str, contents: [u8], inputs: [cli.File]) {
   io.save(file, contents, durable: false)
 }
 
+fn save_guides(folder: Path, guides: List<sprites.Guide>, inputs: [cli.File]) {
+  save(folder, "sheets.json", json.pretty(json.encode(guides)) + "\n", inputs)
+}
+
 fn save_sprites(folder: Path, entries: [Entry], layout: Layout, inputs: [cli.File]) {
   io.make_folders(folder)
+
+  // If this run stops partway, an earlier run's guide mustn't be left to describe its sheets.
+  save_guides(folder, [], inputs)
   var guides = List<sprites.Guide>()
   for entry in entries {
     for action in Action.all {
@@ -77,7 +84,7 @@ fn save_sprites(folder: Path, entries: [Entry], layout: Layout, inputs: [cli.Fil
     }
   }
 
-  save(folder, "sheets.json", json.pretty(json.encode(guides)) + "\n", inputs)
+  save_guides(folder, guides, inputs)
 }
 
 fn make_everything(options: Options, things: [Thing]) {
