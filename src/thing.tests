@@ -1,3 +1,5 @@
+import tasks
+
 expect name_from("../my.things/coffee_pot.txt") == "coffee pot"
 expect name_from("cat") == "cat"
 
@@ -20,4 +22,15 @@ test "a thing stands upright in the middle, and keeps its shape" {
 
 test "the village has the things that the spec names" {
   expect village_things().map(thing => thing.name).has(each("signpost", "spruce", "reindeer"))
+}
+
+// Reads a silhouette with 16 MB of memory to do it in.
+fn check_frugal(file: Str) {
+  _ = tasks.isolated(limits: tasks.Limits { memory: 16 << 20 }, () => {
+    Thing("ragged", file).sizes.size catch drawing.Problem(_) { 0 }
+  })
+}
+
+test "a long row above many empty ones takes little memory" {
+  check_frugal("#".repeat(20_000) + "\n".repeat(20_000) + "#")
 }
