@@ -24,13 +24,29 @@ test "the village has the things that the spec names" {
   expect village_things().map(thing => thing.name).has(each("signpost", "spruce", "reindeer"))
 }
 
-// Reads a silhouette with 16 MB of memory to do it in.
+// Reads a silhouette, with memory in proportion to its file's size.
 fn check_frugal(file: Str) {
-  _ = tasks.isolated(limits: tasks.Limits { memory: 16 << 20 }, () => {
+  _ = tasks.isolated(limits: tasks.Limits { memory: (1 << 20) + 200 * file.size }, () => {
     Thing("ragged", file).sizes.size catch drawing.Problem(_) { 0 }
   })
 }
 
 test "a long row above many empty ones takes little memory" {
   check_frugal("#".repeat(20_000) + "\n".repeat(20_000) + "#")
+}
+
+type Extent = Int where 1 <= it <= 4000
+
+test "so does a file of any shape, whatever size it claims to be" (
+  width: Extent,
+  above: Extent,
+  below: Extent,
+  indent: Extent,
+) {
+  short = each("\n", ".\n", "#\n")
+  long = ".".repeat(indent) + "#".repeat(width) + "\n"
+  check_frugal("#" + short.repeat(above) + long + short.repeat(below) + "#")
+  for kind in 1..=6 {
+    check_frugal("P{kind} {width} {above} " + "1 ".repeat(below))
+  }
 }
