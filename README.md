@@ -49,6 +49,6 @@ It exits with 1 for a silhouette that it can't use, 2 for a wrong option and 3 i
 - No child, prop or shadow is cut off in any sheet.
 - The guide fits the sheets beside it, even after a run that couldn't save them all.
 - The words, charts and photographs of the results belong to the rival and the minute that they name.
-- Silhouettes are read correctly, the search finds passable disguises, and a seed repeats exactly, on one core or several.
+- Silhouettes are read correctly and in memory in proportion to their files, the search finds passable disguises, and a seed repeats exactly, on one core or several.
 
 **Not checked:** collisions outside the pose. Children can pass through each other in the leap of the snap, and a prop or a hand can dip into a body as they run, dance or are carried.

@@ -17,15 +17,14 @@ pub fn Thing.new(name: Str, file: [u8]) -> Thing {
 
 // The village's own things are drawn at life size, a mark to a cell, and stay close to it.
 fn life_sized(name: Str, file: [u8], kit: [Prop]) -> Thing {
-  rows = cropped(drawing.parse(file))
-  cells = max(rows.size, rows[0].size)
-  in_sizes(name, rows, cells - 2, cells + 4, kit)
+  crop = cropped(drawing.parse(file))
+  in_sizes(name, crop, crop.longer_side() - 2, crop.longer_side() + 4, kit)
 }
 
-fn in_sizes(name: Str, rows: Drawing, least: Int, most: Int, kit: [Prop]) -> Thing {
+fn in_sizes(name: Str, crop: Crop, least: Int, most: Int, kit: [Prop]) -> Thing {
   var sizes = List<Mask>()
   for cells in least..=most by 2 {
-    shape = fitted(rows, cells)
+    shape = fitted(crop, cells)
     if not shape.is_blank() { sizes.push(shape) }
   }
 
@@ -33,8 +32,12 @@ fn in_sizes(name: Str, rows: Drawing, least: Int, most: Int, kit: [Prop]) -> Thi
   Thing { name, sizes, kit }
 }
 
-// Returns the rectangle around all that's dark.
-fn cropped(rows: Drawing) -> Drawing {
+// The rectangle around all that's dark. A row that ends early is light from there on.
+type Crop { rows: Drawing, width: Int }
+
+fn Crop.longer_side(self) -> Int { max(@rows.size, @width) }
+
+fn cropped(rows: Drawing) -> Crop {
   top = rows.find_where(row => row.has(true)) else fail Problem.blank
   var bottom = top, left = rows[top].size, right = 0
   for y, row in rows {
@@ -43,13 +46,16 @@ fn cropped(rows: Drawing) -> Drawing {
     }
   }
 
-  rows[top..bottom + 1].map(row => List.filled_by(right + 1 - left, x => row.get(left + x) == true))
+  Crop {
+    rows: rows[top..bottom + 1].map(row => copy row[min(left, row.size)..]),
+    width: right + 1 - left,
+  }
 }
 
 // Scales a rectangle so that its longer side has this many cells, and stands it in the middle.
-fn fitted(rows: Drawing, cells: Int) -> Mask {
-  longer = max(rows.size, rows[0].size)
-  (width, height) = ((rows[0].size * cells).ceil_div(longer), (rows.size * cells).ceil_div(longer))
+fn fitted(crop: Crop, cells: Int) -> Mask {
+  (rows, longer) = (crop.rows, crop.longer_side())
+  (width, height) = ((crop.width * cells).ceil_div(longer), (rows.size * cells).ceil_div(longer))
   var shape = Mask {}
   for y in 0..height {
     for x in 0..width {
@@ -57,7 +63,7 @@ fn fitted(rows: Drawing, cells: Int) -> Mask {
       var dark = 0
       for i in 0..16 {
         row = rows[(8 * y + 2 * (i / 4) + 1) * rows.size / (8 * height)]
-        dark += Int(row[(8 * x + 2 * (i % 4) + 1) * row.size / (8 * width)])
+        dark += Int(row.get((8 * x + 2 * (i % 4) + 1) * crop.width / (8 * width)) == true)
       }
 
       column = (side - width) / 2 + x
