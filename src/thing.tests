@@ -50,3 +50,10 @@ test "so does a file of any shape, whatever size it claims to be" (
     check_frugal("P{kind} {width} {above} " + "1 ".repeat(below))
   }
 }
+
+test "a sign keeps its thin pole, in every size" {
+  pole = ".".repeat(each(0..20)) + "#\n"
+  sign = Thing("sign", ("#".repeat(20) + "\n").repeat(8) + pole.repeat(92))
+  expect sign.sizes.size == 16
+  for i, shape in sign.sizes { expect shape.rows[..28 + 2 * i].all(row => row != 0) }
+}
