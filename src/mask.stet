@@ -19,6 +19,17 @@ pub fn Mask.fill(edit self, row: Place, first: Place, last: Place) {
 
 pub fn Mask.is_blank(self) -> Bool { @rows.all(row => row == 0) }
 
+// Returns the shape and every cell that touches it, even at a corner.
+pub fn Mask.surroundings(self) -> Mask {
+  var around = Mask {}
+  for y, row in @rows {
+    taller = row | @rows[max(y - 1, 0)] | @rows[min(y + 1, side - 1)]
+    around.rows[y] = taller | (taller <<% 1) | (taller >> 1)
+  }
+
+  around
+}
+
 spec fn Mask.covers(self, inner: Mask) -> Bool {
   every y in 0..side { (inner.rows[y] & ~@rows[y]) == 0 }
 }

@@ -24,8 +24,8 @@ fn life_sized(name: Str, file: [u8], kit: [Prop]) -> Thing {
 fn in_sizes(name: Str, crop: Crop, least: Int, most: Int, kit: [Prop]) -> Thing {
   var sizes = List<Mask>()
   for cells in least..=most by 2 {
-    shape = fitted(crop, cells)
-    if not shape.is_blank() { sizes.push(shape) }
+    bulk = fitted(crop, cells)
+    if not bulk.is_blank() { sizes.push(with_thin_parts(bulk, traced(crop, cells))) }
   }
 
   if sizes.is_empty() { fail Problem.too_faint }
@@ -36,6 +36,11 @@ fn in_sizes(name: Str, crop: Crop, least: Int, most: Int, kit: [Prop]) -> Thing 
 type Crop { rows: Drawing, width: Int }
 
 fn Crop.longer_side(self) -> Int { max(@rows.size, @width) }
+
+// Returns the width and the height in cells, when the longer side has this many.
+fn Crop.scaled(self, cells: Int) -> (Int, Int) {
+  ((@width * cells).ceil_div(@longer_side()), (@rows.size * cells).ceil_div(@longer_side()))
+}
 
 fn cropped(rows: Drawing) -> Crop {
   top = rows.find_where(row => row.has(true)) else fail Problem.blank
@@ -52,17 +57,16 @@ fn cropped(rows: Drawing) -> Crop {
   }
 }
 
-// Scales a rectangle so that its longer side has this many cells, and stands it in the middle.
+// Scales a rectangle and stands it in the middle. Returns the cells that are at least half dark.
 fn fitted(crop: Crop, cells: Int) -> Mask {
-  (rows, longer) = (crop.rows, crop.longer_side())
-  (width, height) = ((crop.width * cells).ceil_div(longer), (rows.size * cells).ceil_div(longer))
+  (width, height) = crop.scaled(cells)
   var shape = Mask {}
   for y in 0..height {
     for x in 0..width {
       // Each cell is tried at 4 by 4 points.
       var dark = 0
       for i in 0..16 {
-        row = rows[(8 * y + 2 * (i / 4) + 1) * rows.size / (8 * height)]
+        row = crop.rows[(8 * y + 2 * (i / 4) + 1) * crop.rows.size / (8 * height)]
         dark += Int(row.get((8 * x + 2 * (i % 4) + 1) * crop.width / (8 * width)) == true)
       }
 
@@ -71,6 +75,30 @@ fn fitted(crop: Crop, cells: Int) -> Mask {
     }
   }
 
+  shape
+}
+
+// Places a rectangle as `fitted` does. Returns the cells that hold the center of a dark mark.
+fn traced(crop: Crop, cells: Int) -> Mask {
+  (width, height) = crop.scaled(cells)
+  var trace = Mask {}
+  for y, row in crop.rows {
+    for x, is_dark in row {
+      if not is_dark { continue }
+      column = (side - width) / 2 + (2 * x + 1) * width / (2 * crop.width)
+      trace.fill(height - 1 - (2 * y + 1) * height / (2 * crop.rows.size), column, column)
+    }
+  }
+
+  trace
+}
+
+// A pole or an antler may be too thin to darken half of any cell. This puts back whatever is clear
+// of the bulk, along with the cells that join it on.
+fn with_thin_parts(bulk: Mask, trace: Mask) -> Mask {
+  var thin = trace, shape = bulk
+  for y, row in bulk.surroundings().rows { thin.rows[y] &= ~row }
+  for y, row in thin.surroundings().rows { shape.rows[y] |= row & trace.rows[y] }
   shape
 }
 
