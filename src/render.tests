@@ -1,6 +1,8 @@
+import ./body { Grip }
 import ./camera { Camera }
 import ./geometry { about_y, vec }
 import ./mask { side }
+import ./prop { Prop }
 import ./samples
 import ./scenery
 import ./shadow
@@ -38,6 +40,22 @@ test "a ball covers the same area from every direction, near or far" {
   view = Camera(each(0.0, 45.0, 200.0), 25.0, 20.0).view_around(solids, sun.direction(720))
   area = photograph(solids, sun.direction(720), view).pixels.count(pixel => pixel.blue < 108)
   expect (area - 314).abs() <= 8
+}
+
+// Each piece of a prop has to show. It's held so high that its shadow is out of the picture.
+fn check_visible(held: Prop, grip: Grip, x: F64, scale: Int) {
+  solids = held.solids(vec(x, 9.0, 0.0), grip)
+  view = Camera(0.0, 24.0, F64(scale)).view(point(-2, 6), point(3, 11))
+  for piece in solids {
+    at = (view.anchor + view.camera.project(piece.shape.center())).map(F64.floor)
+    close_up = View { ..view, width: 5, height: 5, anchor: view.anchor - at + 2.0 }
+    photo = photograph(solids, sun.direction(sun.bedtime), close_up)
+    expect photo.pixels.any(pixel => pixel != (board * sunlight).pixel())
+  }
+}
+
+test "an upright oar can't hide between the pixels of a small sprite" {
+  check_visible(:oar, Grip {}, 0.0, 16)
 }
 
 test "all night, the parents judge the shadow that's drawn, on the wall or on the ground" {
