@@ -58,6 +58,17 @@ test "an upright oar can't hide between the pixels of a small sprite" {
   check_visible(:oar, Grip {}, 0.0, 16)
 }
 
+test "nor can any prop, at any scale or angle" (
+  held: Prop,
+  eighths: [u8; 3],
+  millimeters: u8,
+  scale: u8,
+) {
+  angles = eighths.map(count => (45.0 * F64(count)).to_radians())
+  grip = Grip { tilt: angles[0], dip: angles[1], roll: angles[2] }
+  check_visible(held, grip, F64(millimeters) / 1000.0, 8 + scale % 121)
+}
+
 test "all night, the parents judge the shadow that's drawn, on the wall or on the ground" {
   solids = samples.found(each(0..samples.found_count)).disguise.solids()
   minute = each(0, 50, 100, 150, 179)
