@@ -15,6 +15,9 @@ const bounced_light = color(0x9c93ad)
 
 const bins_across = 48
 
+// Nothing that stands out from a body is thinner than this, which is a bucket's handle.
+const thinnest = 0.022
+
 // All of the camera's rays are parallel, and so are the sun's. So the solids are sorted into a grid
 // of bins across each of those beams, and a ray only tries the ones in its own bin.
 type Beam {
@@ -121,13 +124,19 @@ fn pencil(shape: Shape, at: Vec, line_width: F64) -> F64 {
   if [inset.x, inset.y, inset.z].count(depth => depth < line_width) >= 2 { 0.87 } else { 1.0 }
 }
 
+// Returns how many samples it takes, across a pixel, for nothing to slip between them.
+fn Studio.samples_needed(self) -> Int {
+  (1.0 / (thinnest * @view.camera.scale)).ceil().to_int() else panic("a camera has a scale")
+}
+
 fn Studio.smooth_sample(self, x: Int, y: Int) -> Color {
+  across = max(@samples_needed(), 4)
   var total = color(0)
-  for i in 0..16 {
-    total = total + @sample(point(x, y) + (point(i % 4, i / 4) + 0.5) / 4)
+  for i in 0..across * across {
+    total = total + @sample(point(x, y) + (point(i % across, i / across) + 0.5) / F64(across))
   }
 
-  total / 16
+  total / F64(across * across)
 }
 
 fn contrast(a: Pixel, b: Pixel) -> Int {
@@ -147,6 +156,11 @@ fn is_on_edge(draft: Picture, x: Int, y: Int) -> Bool {
 // `sun` is the direction toward the sun.
 pub fn photograph(solids: [Solid], sun: Vec, view: View) -> Picture {
   studio = Studio { view, sun, sight: Beam(solids, view.camera.axes.z), light: Beam(solids, sun) }
+  if studio.samples_needed() > 1 {
+    return develop(view, (x, y) => studio.smooth_sample(x, y).pixel())
+  }
+
+  // One sample in each pixel finds everything, so only the edges need more.
   draft = develop(view, (x, y) => studio.sample(point(x, y) + 0.5).pixel())
   develop(view, (x, y) => if is_on_edge(draft, x, y) {
     studio.smooth_sample(x, y).pixel()
