@@ -183,3 +183,10 @@ fn check_proportions(entry: Entry, action: Action, scene: Scene) {
     expect measure.are_equal(measure.proportions(scene.figures[i]), measure.proportions(at_rest))
   }
 }
+
+test "a rider yawns toward us, whichever way they faced before they climbed up" {
+  var entry = samples.outlier(0.0)
+  entry.disguise.star.pose.heading = each(-3.0, 3.0)
+  rider = Action.yawn.scene(entry, 0.5).figures[0]
+  expect (rider.pose.heading + rider.pose.look - 0.5).abs() < 0.01
+}
