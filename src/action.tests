@@ -190,3 +190,17 @@ test "a rider yawns toward us, whichever way they faced before they climbed up" 
   rider = Action.yawn.scene(entry, 0.5).figures[0]
   expect (rider.pose.heading + rider.pose.look - 0.5).abs() < 0.01
 }
+
+test "no action depends on where a rider stood before" (
+  seed: u8,
+  action: Action,
+  turn: i8,
+  step: i8,
+) {
+  entry = samples.entry(3 * u16(seed) + 2)
+  var moved = copy entry
+  edit pose = moved.disguise.star.pose
+  pose = pose.facing(F64(turn) / 41.0).shifted(vec(F64(step) / 128.0, 0.0, 0.0))
+  scenes = film(moved, action, 4)
+  for i, scene in film(entry, action, 4) { expect jump_between(scene, scenes[i]) < 1e-6 }
+}
