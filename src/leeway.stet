@@ -16,14 +16,12 @@ pub spec fn Leeway.can_be_held(self) -> Bool {
 pub fn Leeway.new(held: Disguise, steps: Size, freely: fn(Int, Pose, F64) -> Pose) -> Leeway {
   claim if held.flaw() is none { result.can_be_held() }
 
+  poses = held.figures().map(child => child.pose)  // A rider is seated in these.
   var stops: List<Disguise> = [held]
   for step in 0..steps {
     (from, to) = (F64(step) / F64(steps), F64(step + 1) / F64(steps))
-    changes = held.map((i, child) => {
-      child.posed(freely(i, child.pose, to) - freely(i, child.pose, from))
-    })
-
-    stops.push(advanced(stops[step], changes.poses()))
+    changes = List.filled_by(poses.size, i => freely(i, poses[i], to) - freely(i, poses[i], from))
+    stops.push(advanced(stops[step], changes))
   }
 
   Leeway { stops }
