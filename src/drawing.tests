@@ -28,3 +28,5 @@ test "a picture is read whole or called damaged" (kind: u8, width: u8, height: u
 
   expect rows.size == height % 3 and rows.all(row => row.size == width % 10)
 }
+
+expect parse("P1\r# made on an old Mac\r2 1\r1 0\r") == [[true, false]]
