@@ -30,3 +30,22 @@ test "a picture is read whole or called damaged" (kind: u8, width: u8, height: u
 }
 
 expect parse("P1\r# made on an old Mac\r2 1\r1 0\r") == [[true, false]]
+
+test "any blanks and comments may part a header's numbers" (first: Gap, second: Gap, third: Gap) {
+  header = "{first.bytes}2{second.bytes}1{third.bytes}"
+  expect parse("P1{header}10") == [[true, false]]
+  expect parse("P2{header}9 0 9") == [[true, false]]
+  expect parse(concat(["P5{header}255\n", [13, 200]])) == [[true, false]]
+}
+
+table Gap       | bytes: Str {
+  space         | " "
+  tab           | "\t"
+  lf            | "\n"
+  cr            | "\r"
+  cr_lf         | "\r\n"
+  comment_lf    | " # 7 7\n"
+  comment_cr    | " # 7 7\r"
+  comment_cr_lf | "#\r\n"
+  two_comments  | "#7\r#7\n "
+}
