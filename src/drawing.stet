@@ -39,9 +39,13 @@ fn Reader.byte(edit self) -> u8 {
   first
 }
 
+const line_ends = ascii_set("\r\n")
+
 fn Reader.skip_blanks(edit self) {
   @rest = @rest.trim_start()
-  while @rest.starts_with("#") { @rest = @rest[@rest.find_or_end('\n')..].trim_start() }
+  while @rest.starts_with("#") {
+    @rest = @rest[(@rest.find_in(line_ends) else @rest.size)..].trim_start()
+  }
 }
 
 const digits = ascii_set("0123456789")
