@@ -2,6 +2,7 @@ import tasks
 
 expect name_from("../my.things/coffee_pot.txt") == "coffee pot"
 expect name_from("cat") == "cat"
+expect name_from("pets/.cat") == ".cat"
 
 expect Thing("air", "") fails :blank
 expect Thing("air", "..\n  \n") fails :blank
