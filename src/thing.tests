@@ -114,3 +114,9 @@ fn is_within(inner: Mask, reach: Int, outer: Mask) -> Bool {
     }
   }
 }
+
+test "a thing is named by the start of its file's name, however many dots that has" {
+  file = each("a", ".", "") + each("b", ".", "") + each("c", ".") + each(".txt", "d")
+  name = name_from(each("", "/", "my.things/") + file)
+  expect name != "" and file.starts_with(name)
+}
