@@ -126,5 +126,7 @@ const coffee_pot_file: [u8] = embed "../silhouettes/coffee_pot.txt"
 // Names a thing after its file.
 pub fn name_from(path: Str) -> Text {
   (whole, after_slash) = path.cut_last('/')
-  (after_slash else whole).cut_last('.').0.replace("_", " ")
+  file = after_slash else whole
+  stem = file.cut_last('.').0
+  (if stem.is_empty() { file } else { stem }).replace("_", " ")
 }
