@@ -11,6 +11,7 @@ import ./motion { Gait, Scene, ease, progress, ready, wave }
 
 // They sway one way and back, and then the other way and back.
 pub fn wobble(entry: Entry, times: [F64]) -> List<Disguise> {
+  claim result.size == times.size
   claim if entry.disguise.flaw() is none {
     every pose in result { pose.flaw() is none }
   }
@@ -40,6 +41,7 @@ fn swaying(held: Pose, size: F64, extent: F64) -> Pose {
 
 // The star stretches, and the friend catches the yawn a moment later.
 pub fn yawn(entry: Entry, times: [F64]) -> List<Disguise> {
+  claim result.size == times.size
   claim if entry.disguise.flaw() is none {
     every pose in result { pose.flaw() is none }
   }
