@@ -22,7 +22,8 @@ const quickly = "--effort 1 --gang 2 --frames 2 --directions 1 --scale 8"
 test "the rivals attempt a silhouette that's supplied" with scenarios {
   set_time_limit(120s)
   with_tool(() => {
-    write_file("flag_pole.txt", "####\n####\n#\n#\n#\n#\n#\n")
+    flag_pole = "####\n####\n#\n#\n#\n#\n#\n"
+    write_file("flag_pole.txt", flag_pole)
     run = run_command("night --silhouette flag_pole.txt {quickly}")
     expect run.exit_code == 0 and run.stderr == ""
     expect run.stdout.lines().map(line => line.first_bytes(3)) == ["1. ", "2. "]
@@ -30,6 +31,11 @@ test "the rivals attempt a silhouette that's supplied" with scenarios {
     expect read_file_bytes("night/sprites/sheets.json")?.utf8_lossy().count(".ppm") == 2 * 7
     expect read_file_bytes("night/results.ppm") is some(sheet) and sheet.starts_with("P6\n")
     check_guides(name => read_file_bytes("night/sprites/{name}"))
+
+    // The winner's sheet is the one that the options ask for.
+    cast = contest.hold(gang.gather(1, 2), [Thing("flag pole", flag_pole)], 1, 1)
+    sprint = sprites.sheet(cast[0], :sprint, Layout { frames: 2, directions: 1, scale: 8 })
+    expect read_file_bytes("night/sprites/{sprint.guide.file}") == sprint.picture.to_ppm()
   })
 }
 
