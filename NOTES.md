@@ -3,6 +3,8 @@
 ## Open questions about the spec
 - The spec doesn't say where a shadow is read. Here it's on a house's wall, since the midnight sun stretches a shadow on the ground past recognition.
 - It doesn't say when a disguise stops surviving. Here that's the first minute at which its likeness is under a fixed pass mark.
+- It doesn't say whether bodies may pass through each other outside the pose. Here they do, and their shadows stay honest. In 8-frame sheets of 144 real disguises, the snap's leap had an overlap of more than a centimeter in 123, and of 8 to 20 cm in 44, mostly a child's own legs or props. About 90 had one in the sprint and in the skid (up to 12 cm, mostly a prop in an arm), 53 in the dance (5 cm), and all as they were carried (8 cm). Should that be ruled out? It would take a search for each leap's path, and new ways to hold props and children, so most sheets would change.
+- It doesn't say how few frames will do. With `--frames 2`, both frames of a wobble are the held pose, so it doesn't move. Should the least be 3?
 
 ## Rules that must always hold
 1. Every shadow is cast by the bodies and props in the picture, and the parents judge that same shadow.

@@ -26,12 +26,12 @@ The first run takes about 40 seconds on four cores, and writes about 250 MB. It 
 
 **Your own silhouette** is a text file with `#` for shadow and `.` for light, like those in silhouettes/, or a PBM, PGM or PPM picture that's dark on light. Upright shapes work best. Repeat `--silhouette` to share several among the rivals.
 
-It exits with 1 for a silhouette that it can't use, 2 for a wrong option and 3 if it can't save.
+It exits with 1 for a silhouette that it can't use, 2 for a wrong option and 3 if it can't save, or if a sheet would replace one of your silhouettes.
 
 ## How sure it is
 **Proved:**
 - The contest gives every rival one place, with the thing that was their turn, and a pose for their own body and their friend's.
-- Each minute's likeness, up to 03:00, is the score of that rival's disguise in that minute. Casting the shadow that's scored is only tested.
+- Each minute's likeness, from 00:00 to 02:59, is the score of that rival's disguise in that minute. Casting the shadow that's scored is only tested.
 - A disguise survives exactly until the first minute under 70%, and a better likeness never gets a child caught sooner.
 - Nobody ranks below a rival who was caught sooner, and a tie goes to the better likeness. The results sheet and the printed ranking can only be given a list in that order. What they make of it is only tested.
 - A shadow that's nowhere on its thing scores 0, and one scores 100% just when it's exact. The scores in between are only tested.
@@ -39,16 +39,16 @@ It exits with 1 for a silhouette that it can't use, 2 for a wrong option and 3 i
 - No file is saved until it has been compared with the silhouettes, and found not to be one. The comparison is only tested.
 - A PPM's pixel data has every pixel in order. Its header is only tested.
 
-**Checked as it runs:** a pose is kept only if it's balanced and above the ground, with none of the solids that are drawn more than a centimeter inside another. It's proved that every rival's disguise, and every pose of a wobble or a yawn, has passed that check. That the check itself is right is only tested, against a slow measurement of the solids. It lets a part overlap the one that it hangs from, such as a thigh and the trunk, or a prop and the forearm that holds it.
+**Checked as it runs:** a pose is kept only if it's balanced and above the ground, with none of the solids that are drawn more than a centimeter inside another. It's proved that every rival's disguise, and every pose of a wobble or a yawn, has passed that check. Putting those poses into frames is only tested. So is the check itself, against a slow measurement of the solids. It lets a part overlap the one that it hangs from, such as a thigh and the trunk, or a prop and the forearm that holds it.
 
 **Only tested,** mostly on 16 disguises that the search really found (in poses/) and on random ones:
 - Shadows fall just where the solids block the sun, and the judged shadow is the drawn one, cell for cell, on the wall and on the ground.
 - Every drawn piece keeps its size and its place on the body, through each action and from each direction. No prop vanishes at a small `--scale`.
 - Loops join, and planted feet stay put, also when a sheet is played by its guide.
 - No action puts a body or a prop in the ground, and nobody is inside anybody as they land in the pose.
-- No child, prop or shadow is cut off in any sheet.
+- No child or prop is cut off in any sheet, and nor is its shadow.
 - The guide fits the sheets beside it, even after a run that couldn't save them all.
 - The words, charts and photographs of the results belong to the rival and the minute that they name.
 - Silhouettes are read correctly and in memory in proportion to their files, the search finds passable disguises, and a seed repeats exactly, on one core or several.
 
-**Not checked:** collisions outside the pose. Children can pass through each other in the leap of the snap, and a prop or a hand can dip into a body as they run, dance or are carried.
+**Not checked:** collisions outside the pose, which are common. In the leap of the snap, legs and props pass through their own child or the friend, and a prop or a hand dips into a body as they run, skid, dance or are carried. NOTES.md asks whether that matters.
