@@ -120,3 +120,22 @@ test "a thing is named by the start of its file's name, however many dots that h
   name = name_from(each("", "/", "my.things/") + file)
   expect name != "" and file.starts_with(name)
 }
+
+const cat_file: [u8] = embed "../silhouettes/cat.txt"
+
+// The cat, enlarged eight times, on a white page.
+fn scanned_cat() -> Drawing {
+  cat = drawing.parse(cat_file)
+  List.filled_by(344, y => List.filled_by(368, x => cat.get(y / 8 - 15)?.get(x / 8 - 15) == true))
+}
+
+fn as_pgm(rows: Drawing) -> List<u8> {
+  pixels = rows.flat_map(row => row.map(is_dark => if is_dark { u8(0) } else { u8(255) }))
+  concat(["P5 {rows[0].size} {rows.size} 255\n", pixels])
+}
+
+test "a speck in the corner of a scan doesn't shrink the cat or lift it" {
+  var dirty = scanned_cat()
+  dirty[341][2] = true
+  expect Thing("cat", as_pgm(dirty)) == Thing("cat", as_pgm(scanned_cat()))
+}
