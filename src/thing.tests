@@ -1,3 +1,4 @@
+import random
 import tasks
 
 expect name_from("../my.things/coffee_pot.txt") == "coffee pot"
@@ -83,10 +84,7 @@ test "every size shows all that was drawn and nothing else, to within a cell" (
 ) {
   marks = 16 + Int(extra)
   rows = doodle(marks, strokes)
-  sizes = Thing(
-    "doodle",
-    rows.map(row => row.map(is_dark => if is_dark { "#" } else { "." }).join("")).join("\n"),
-  ).sizes
+  sizes = Thing("doodle", as_text(rows)).sizes
   expect sizes.size == 16
   for i, shape in sizes {
     cells = 28 + 2 * i
@@ -129,6 +127,12 @@ fn scanned_cat() -> Drawing {
   List.filled_by(344, y => List.filled_by(368, x => cat.get(y / 8 - 15)?.get(x / 8 - 15) == true))
 }
 
+// Each row ends at its last dark mark.
+fn as_text(rows: Drawing) -> Text {
+  lines = rows.map(row => row.map(is_dark => if is_dark { "#" } else { " " }).join(""))
+  lines.map(line => line.trim_end()).join("\n")
+}
+
 fn as_pgm(rows: Drawing) -> List<u8> {
   pixels = rows.flat_map(row => row.map(is_dark => if is_dark { u8(0) } else { u8(255) }))
   concat(["P5 {rows[0].size} {rows.size} 255\n", pixels])
@@ -138,4 +142,64 @@ test "a speck in the corner of a scan doesn't shrink the cat or lift it" {
   var dirty = scanned_cat()
   dirty[341][2] = true
   expect Thing("cat", as_pgm(dirty)) == Thing("cat", as_pgm(scanned_cat()))
+}
+
+// A slow model of README.md's rule. Each dark mark gets a number, and takes any lower one that it
+// touches, until each patch has just one.
+fn rubbed_clean(rows: Drawing) -> Drawing {
+  var patch_of = Map<(Int, Int), Int>()
+  for y, row in rows {
+    for x, is_dark in row {
+      if is_dark { patch_of[(x, y)] = patch_of.size }
+    }
+  }
+
+  var marks = patch_of.keys(), is_settled = false
+  while not is_settled {
+    is_settled = true
+    marks.reverse()
+    for (x, y) in marks {
+      for i in 0..9 {
+        if patch_of.get((x + i % 3 - 1, y + i / 3 - 1)) is some(near) and near < patch_of[(x, y)] {
+          patch_of[(x, y)] = near
+          is_settled = false
+        }
+      }
+    }
+  }
+
+  var sizes = Map<Int, Int>(), clean = rows
+  for _, patch in patch_of { sizes.increment(patch) }
+  most = sizes.values().max() else 0
+  for (x, y), patch in patch_of { clean[y][x] = F64(sizes[patch]) >= F64(most) / 100.0 }
+  clean
+}
+
+// The page is small enough that each mark shows in a thing's largest size.
+test "a dirty drawing makes the thing that's left when just its specks are rubbed out" (seed: u16) {
+  var rng = random.new(seed)
+  (width, height) = (5 + rng.below(25), 5 + rng.below(25))
+  (left, top, dirt) = (rng.below(41 - width), rng.below(41 - height), 0.3 * rng.float())
+
+  // Dirt on the block makes holes in it.
+  rows = List.filled_by(40, y => List.filled_by(40, x => {
+    (0 <= x - left < width and 0 <= y - top < height) != rng.chance(dirt)
+  }))
+
+  expected = in_sizes("blot", cropped(rubbed_clean(rows)), smallest, largest, Prop.all)
+  expect Thing("blot", as_text(rows)) == expected
+  expect Thing("blot", as_pgm(rows)) == expected
+}
+
+test "a hundredth of the largest patch is kept, and anything less is a speck" {
+  (marks, extra) = (each(1, 2, 7), each(0, 1))
+  block = ("#".repeat(20) + "\n").repeat(5 * marks) + "#".repeat(extra)
+  dash = "\n\n" + "#".repeat(marks) + "\n\n"
+  is_dropped = Thing("block", each(dash + block, block + dash)) == Thing("block", block)
+  expect is_dropped == (extra == 1)
+}
+
+test "specks don't add up, even if they outweigh the drawing" {
+  block = ("#".repeat(10) + "\n").repeat(11)
+  expect Thing("block", block + "\n#.#.#.#.#\n".repeat(50)) == Thing("block", block)
 }
