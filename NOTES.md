@@ -14,6 +14,7 @@
 5. A disguise survives until the first minute that it fails, and nobody ranks below a rival who was caught sooner.
 6. The same seed and options always give the same pictures.
 7. A run never saves over a silhouette that it was given.
+8. A silhouette with specks gives the same ranking and pictures as it does with them rubbed out, and nothing but a speck is ever dropped.
 
 ## Other rules
 - The sun circles at 15° an hour, and is 4° high at midnight. A disguise that lasts until 03:00 is never caught.
@@ -25,7 +26,8 @@
 - A picture at the wall grows if it has to, so that it shows the whole of each child, prop and shadow.
 - Rivals take the things in turn, starting with the reindeer, the spruce and the signpost. Supplied silhouettes replace those, and there can't be more of them than rivals.
 - Each village thing has a few props to choose from, and a supplied one has them all.
-- A supplied silhouette is cropped, stood on the ground and scaled to between 1.1 and 2.3 m. A part that's thinner than 2 cm at that size is thickened to 4 cm, but a silhouette with nothing thicker is refused. A text mark is square, and `X`, `x`, `*` and `@` are dark too.
+- Each patch counts alone, however many specks there are, and light holes aren't filled. The built-in things keep all of their marks.
+- Once its specks are gone, a supplied silhouette is cropped, stood on the ground and scaled to between 1.1 and 2.3 m. A part that's thinner than 2 cm at that size is thickened to 4 cm, but a silhouette with nothing thicker is refused. A text mark is square, and `X`, `x`, `*` and `@` are dark too.
 - There are at most 12 rivals, each with a color and a friend of their own.
 - Sheets are lettered in ASCII capitals. Any other character of a silhouette's name is shown as `?`.
 - A run replaces files of the same names in its folder, and leaves the others. If one of them is a silhouette that it was given, it stops there and exits with 3.

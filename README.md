@@ -26,6 +26,8 @@ The first run takes about 40 seconds on four cores, and writes about 250 MB. It 
 
 **Your own silhouette** is a text file with `#` for shadow and `.` for light, like those in silhouettes/, or a PBM, PGM or PPM picture that's dark on light. Upright shapes work best. Repeat `--silhouette` to share several among the rivals.
 
+Specks are ignored. A patch is a group of dark marks or pixels that are joined by their sides or corners, and one with fewer than a hundredth as many marks as the largest patch is a speck. That can't always tell dirt from drawing: a tiny detail is lost unless it's joined on, and a large blot is kept.
+
 It exits with 1 for a silhouette that it can't use, 2 for a wrong option and 3 if it can't save, or if a sheet would replace one of your silhouettes.
 
 ## How sure it is
@@ -49,6 +51,7 @@ It exits with 1 for a silhouette that it can't use, 2 for a wrong option and 3 i
 - No child or prop is cut off in any sheet, and nor is its shadow.
 - The guide fits the sheets beside it, even after a run that couldn't save them all.
 - The words, charts and photographs of the results belong to the rival and the minute that they name.
-- Silhouettes are read correctly and in memory in proportion to their files, the search finds passable disguises, and a seed repeats exactly, on one core or several.
+- A silhouette loses its specks and nothing else, as a slow model of the rule says, and gives the same ranking and pictures as a clean one.
+- Silhouettes are read correctly and in time and memory in proportion to their files, the search finds passable disguises, and a seed repeats exactly, on one core or several.
 
 **Not checked:** collisions outside the pose, which are common. In the leap of the snap, legs and props pass through their own child or the friend, and a prop or a hand dips into a body as they run, skid, dance or are carried. NOTES.md asks whether that matters.

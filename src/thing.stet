@@ -2,6 +2,7 @@
 import ./drawing { Drawing, Problem }
 import ./mask { Mask, side }
 import ./prop { Prop }
+import ./specks
 
 // The children choose the size that suits them, so a thing comes in several, from the smallest.
 // `kit` has the props that they may choose from.
@@ -12,7 +13,7 @@ const smallest = 28
 const largest = 58
 
 pub fn Thing.new(name: Str, file: [u8]) -> Thing {
-  in_sizes(name, cropped(drawing.parse(file)), smallest, largest, Prop.all)
+  in_sizes(name, cropped(specks.rubbed_out(drawing.parse(file))), smallest, largest, Prop.all)
 }
 
 // The village's own things are drawn at life size, a mark to a cell, and stay close to it.

@@ -34,7 +34,8 @@ fn check_frugal(file: Str) {
 }
 
 test "a long row above many empty ones takes little memory" {
-  check_frugal("#".repeat(20_000) + "\n".repeat(20_000) + "#")
+  foot = "#".repeat(each(1, 200))  // The longer one isn't a speck, so the empty rows stay.
+  check_frugal("#".repeat(20_000) + "\n".repeat(20_000) + foot)
 }
 
 type Extent = Int where 1 <= it <= 4000
@@ -47,10 +48,20 @@ test "so does a file of any shape, whatever size it claims to be" (
 ) {
   short = each("\n", ".\n", "#\n")
   long = ".".repeat(indent) + "#".repeat(width) + "\n"
-  check_frugal("#" + short.repeat(above) + long + short.repeat(below) + "#")
+  for end in ["#", "#".repeat(200) + "\n"] {
+    check_frugal(end + short.repeat(above) + long + short.repeat(below) + end)
+  }
+
   for kind in 1..=6 {
     check_frugal("P{kind} {width} {above} " + "1 ".repeat(below))
   }
+}
+
+// If the time grew as the square of the size, this would run far past a test's limit.
+test "one huge patch, a long winding line and a page of specks are each read frugally" {
+  (full, dots) = ("#".repeat(1000) + "\n", "#.".repeat(500) + "\n")
+  winding = full + ".".repeat(999) + "#\n" + full + "#\n"
+  check_frugal(full + each(full.repeat(1000), winding.repeat(250), ("\n" + dots).repeat(1000)))
 }
 
 test "a sign keeps its thin pole, in every size" {
@@ -64,8 +75,9 @@ data Stroke { x: u8, y: u8, length: u8, is_upright: Bool }
 
 // A square drawing, with a block in each of two opposite corners so that nothing is cropped.
 fn doodle(marks: Int, strokes: [Stroke]) -> Drawing {
+  block = marks.ceil_div(8)  // This is too large to be a speck.
   var rows = List.filled_by(marks, y => {
-    List.filled_by(marks, x => max(x, y) < marks / 8 or min(x, y) >= marks - marks / 8)
+    List.filled_by(marks, x => max(x, y) < block or min(x, y) >= marks - block)
   })
 
   for Stroke { x, y, length, is_upright } in strokes {
@@ -78,7 +90,7 @@ fn doodle(marks: Int, strokes: [Stroke]) -> Drawing {
   rows
 }
 
-test "every size shows all that was drawn and nothing else, to within a cell" (
+test "every size shows all but the specks and nothing else, to within a cell" (
   extra: u8,
   strokes: List<Stroke>,
 ) {
@@ -86,10 +98,11 @@ test "every size shows all that was drawn and nothing else, to within a cell" (
   rows = doodle(marks, strokes)
   sizes = Thing("doodle", as_text(rows)).sizes
   expect sizes.size == 16
+  kept = rubbed_clean(rows)
   for i, shape in sizes {
     cells = 28 + 2 * i
     var drawn = Mask {}
-    for y, row in rows {
+    for y, row in kept {
       for x, is_dark in row {
         column = 32 - cells / 2 + (2 * x + 1) * cells / (2 * marks)
         if is_dark {

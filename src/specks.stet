@@ -1,0 +1,45 @@
+// Tells dirt from drawing. A patch is a group of dark marks that are joined by sides or corners,
+// and a speck is one with fewer than a hundredth as many marks as the largest.
+import ./drawing { Drawing }
+
+// The patches are measured twice, since a list of them could be much larger than the drawing.
+pub fn rubbed_out(rows: Drawing) -> Drawing {
+  var largest = 0, clean = rows
+  each_patch(rows, patch => { largest = max(largest, patch.marks) })
+  each_patch(rows, patch => {
+    if 100 * patch.marks < largest { _ = erase_patch(edit clean, patch.x, patch.y) }
+  })
+
+  clean
+}
+
+// One of its marks is at x and y.
+data Patch { x: Int, y: Int, marks: Int }
+
+fn each_patch(take unseen: Drawing, visit: fn(Patch)) {
+  for y in 0..unseen.size {
+    for x in 0..unseen[y].size {
+      if unseen[y][x] { visit(Patch { x, y, marks: erase_patch(edit unseen, x, y) }) }
+    }
+  }
+}
+
+// Spreads outward from a dark mark, and remembers only the edge. Returns how many marks it erased.
+fn erase_patch(edit rows: Drawing, start_x: Int, start_y: Int) -> Int {
+  var edge = Deque<(Int, Int)>(), marks = 0
+  rows[start_y][start_x] = false
+  edge.push_back((start_x, start_y))
+  while edge.pop_front() is some((x, y)) {
+    marks += 1
+    for near_y in max(y - 1, 0)..min(y + 2, rows.size) {
+      edit row = rows[near_y]
+      for near_x in max(x - 1, 0)..min(x + 2, row.size) {
+        if not row[near_x] { continue }
+        row[near_x] = false
+        edge.push_back((near_x, near_y))
+      }
+    }
+  }
+
+  marks
+}
