@@ -1,6 +1,6 @@
 // These tests run the real main on a simulated machine.
 import system { FakeDisk }
-import server/scenarios { CommandResult, read_file_bytes, run_command, write_file }
+import server/scenarios { CommandResult, main_host, read_file_bytes, run_command, write_file }
 import ./samples
 
 fn with_tool(scene: fn()) {
@@ -16,6 +16,19 @@ test "a wrong command line exits with 2, and a folder that can't be made with 3"
     expect run_command("taken").exit_code == 3
   })
 }
+
+test "two frames are too few" with scenarios {
+  set_time_limit(120s)
+  with_tool(() => {
+    before = disk_changes()
+    run = run_command("out --gang 1 --effort 1 --frames 2 --directions 1 --scale 8")
+    expect run.exit_code == 2 and run.stdout == "" and run.stderr.contains("frames")
+    expect disk_changes() == before
+    expect run_command("--help").stdout.contains("columns in a sprite sheet (3 to 24)")
+  })
+}
+
+fn disk_changes() -> Int { main_host().edit_disk(disk => disk.changes_tried) }
 
 const quickly = "--effort 1 --gang 2 --frames 2 --directions 1 --scale 8"
 
