@@ -100,6 +100,21 @@ test "however tight a real disguise is, the children can be seen to wobble and y
   expect yawning[1].figures.all(child => child.pose.sleepy > 0.9 and child.pose.mouth > 0.9)
 }
 
+test "no action is a still, at any number of frames that's allowed" (seed: u16, action: Action) {
+  check_moves(samples.entry(seed), action)
+}
+
+test "nor is any action of a real disguise" {
+  check_moves(samples.found(each(0..samples.found_count)), each(Action.all))
+}
+
+fn check_moves(entry: Entry, action: Action) {
+  for count in List.filled_by(100, n => n).filter_map(n => FrameCount.of(n)) {
+    frames = action.frames(entry, count)
+    expect frames.any(frame => jump_between(frame, frames[0]) > 0.02)
+  }
+}
+
 test "feet never sink, and only slide in the skid" (seed: u16, action: Action) {
   check_feet(samples.entry(seed), action)
 }
