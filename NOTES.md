@@ -4,7 +4,6 @@
 - The spec doesn't say where a shadow is read. Here it's on a house's wall, since the midnight sun stretches a shadow on the ground past recognition.
 - It doesn't say when a disguise stops surviving. Here that's the first minute at which its likeness is under a fixed pass mark.
 - It doesn't say whether bodies may pass through each other outside the pose. Here they do, and their shadows stay honest. In 8-frame sheets of 144 real disguises, the snap's leap had an overlap of more than a centimeter in 123, and of 8 to 20 cm in 44, mostly a child's own legs or props. About 90 had one in the sprint and in the skid (up to 12 cm, mostly a prop in an arm), 53 in the dance (5 cm), and all as they were carried (8 cm). Should that be ruled out? It would take a search for each leap's path, and new ways to hold props and children, so most sheets would change.
-- It doesn't say how few frames will do. With `--frames 2`, both frames of a wobble are the held pose, so it doesn't move. Should the least be 3?
 
 ## Rules that must always hold
 1. Every shadow is cast by the bodies and props in the picture, and the parents judge that same shadow.
@@ -15,6 +14,7 @@
 6. The same seed and options always give the same pictures.
 7. A run never saves over a silhouette that it was given.
 8. A silhouette with specks gives the same ranking and pictures as it does with them rubbed out, and nothing but a speck is ever dropped.
+9. No action is a still: at any number of frames that's allowed, its frames don't all show one pose, unless the disguise leaves no room to move.
 
 ## Other rules
 - The sun circles at 15° an hour, and is 4° high at midnight. A disguise that lasts until 03:00 is never caught.
@@ -22,6 +22,7 @@
 - Hats, hair, smocks and props take up room as bodies do. Things that touch may press 1 cm into each other.
 - In the pose, each joint moves only as far as there's room, so children in a tight disguise wobble and stretch less.
 - A tie in survival goes to the better likeness over the whole night.
+- A sheet has at least 3 frames.
 - The grids in sprites/ are lit by the 18:00 sun, so that each whole shadow fits in its cell. The disguises only read on the wall, in the other sheets.
 - A picture at the wall grows if it has to, so that it shows the whole of each child, prop and shadow.
 - Rivals take the things in turn, starting with the reindeer, the spruce and the signpost. Supplied silhouettes replace those, and there can't be more of them than rivals.

@@ -46,6 +46,7 @@ It exits with 1 for a silhouette that it can't use, 2 for a wrong option and 3 i
 **Only tested,** mostly on 16 disguises that the search really found (in poses/) and on random ones:
 - Shadows fall just where the solids block the sun, and the judged shadow is the drawn one, cell for cell, on the wall and on the ground.
 - Every drawn piece keeps its size and its place on the body, through each action and from each direction. No prop vanishes at a small `--scale`.
+- Every action moves, at each number of frames from 3 to 24.
 - Loops join, and planted feet stay put, also when a sheet is played by its guide.
 - No action puts a body or a prop in the ground, and nobody is inside anybody as they land in the pose.
 - No child or prop is cut off in any sheet, and nor is its shadow.

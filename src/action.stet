@@ -29,7 +29,8 @@ pub fn Action.scenes(self, entry: Entry, times: [F64]) -> List<Scene> {
 
 pub fn Action.scene(self, entry: Entry, t: F64) -> Scene { @scenes(entry, [t])[0] }
 
-pub type FrameCount = Int where 2 <= it <= 24
+// With two, a loop that goes one way and then the other would show the same pose in both.
+pub type FrameCount = Int where 3 <= it <= 24
 
 // A loop leaves out its end, which is its first frame over again.
 pub fn Action.frames(self, entry: Entry, count: FrameCount) -> List<Scene> {

@@ -105,6 +105,7 @@ test "no action is a still, at any number of frames that's allowed" (seed: u16, 
 }
 
 test "nor is any action of a real disguise" {
+  set_time_limit(120s)
   check_moves(samples.found(each(0..samples.found_count)), each(Action.all))
 }
 

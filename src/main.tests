@@ -30,7 +30,7 @@ test "two frames are too few" with scenarios {
 
 fn disk_changes() -> Int { main_host().edit_disk(disk => disk.changes_tried) }
 
-const quickly = "--effort 1 --gang 2 --frames 2 --directions 1 --scale 8"
+const quickly = "--effort 1 --gang 2 --frames 3 --directions 1 --scale 8"
 
 test "the rivals attempt a silhouette that's supplied" with scenarios {
   set_time_limit(120s)
@@ -47,7 +47,7 @@ test "the rivals attempt a silhouette that's supplied" with scenarios {
 
     // The winner's sheet is the one that the options ask for.
     cast = contest.hold(gang.gather(1, 2), [Thing("flag pole", flag_pole)], 1, 1)
-    sprint = sprites.sheet(cast[0], :sprint, Layout { frames: 2, directions: 1, scale: 8 })
+    sprint = sprites.sheet(cast[0], :sprint, Layout { frames: 3, directions: 1, scale: 8 })
     expect read_file_bytes("night/sprites/{sprint.guide.file}") == sprint.picture.to_ppm()
   })
 }
@@ -110,17 +110,17 @@ fn save_small_sprites(frames: FrameCount) {
 
 test "a run that stops partway leaves no guide to sheets that it has replaced"
     with Fs, Disk, FileInfo, FileControl = FakeDisk.new() {
-  save_small_sprites(2)
+  save_small_sprites(3)
   Fs.denied = ["sprites/{samples.entry(0).rival.child.name.lower_ascii()}-yawn.ppm"]
-  expect save_small_sprites(3) fails _
+  expect save_small_sprites(4) fails _
   check_guides(name => Fs.files.get("sprites/{name}"))
 }
 
 test "whichever change to the disk fails, the guide fits the sheets"
     with Fs, Disk, FileInfo, FileControl = FakeDisk.new() {
   set_time_limit(120s)
-  save_small_sprites(2)
+  save_small_sprites(3)
   Fs.failing_changes = [each(0..Fs.changes_tried)]
-  save_small_sprites(3) catch _ {}
+  save_small_sprites(4) catch _ {}
   check_guides(name => Fs.files.get("sprites/{name}"))
 }

@@ -132,7 +132,7 @@ fn drawn_bounds(page: Picture, guide: Guide, frame: Int, row: Int) -> (Point, Po
 
 test "played by the guide, nobody's planted foot slides, even across the loop's join" {
   (entry, action) = (samples.found(each(1, 2)), each(Action.all.filter(kind => kind != :skid)))
-  (frames, directions) = each((2, 1), (7, 3), (24, 2))
+  (frames, directions) = each((3, 1), (7, 3), (24, 2))
   guide = sheet(entry, action, Layout { frames, directions, scale: 8 }).guide
   feet = action.frames(entry, frames).map(scene => scene.figures.flat_map(measure.heels_and_toes))
   var checked = List.filled(feet[0].size, 0), checked_at_join = copy checked
@@ -152,8 +152,8 @@ test "played by the guide, nobody's planted foot slides, even across the loop's 
   }
 
   // Each figure has four of these places, and the last figure is the friend or the parent.
-  if frames > 2 and action is not :dance { expect checked.last_items(4).all(count => count > 0) }
-  if frames > 2 and action is :carried { expect checked_at_join.last_items(4).sum() > 0 }
+  if frames > 3 and action is not :dance { expect checked.last_items(4).all(count => count > 0) }
+  if action is :carried { expect checked_at_join.last_items(4).sum() > 0 }
 }
 
 // Returns which heels and toes are on the ground all the way from one frame to the next.
@@ -166,7 +166,7 @@ fn planted_after(entry: Entry, action: Action, frame: Int, frames: Int) -> List<
 
 // A sprinter is in the air at the join, so no planted foot can show a wrong step there.
 test "a sprint moves on steadily through the join, and a skid ends at a stop" {
-  (entry, layout) = (samples.found(1), Layout { frames: each(2, 5), directions: 3, scale: 8 })
+  (entry, layout) = (samples.found(1), Layout { frames: each(3, 5), directions: 3, scale: 8 })
   for moves in sheet(entry, :sprint, layout).guide.step_after_frame {
     expect moves.size == layout.frames and moves[0].length() > 1.0
     expect moves.all(move => (move - moves[0]).length() < 0.002)

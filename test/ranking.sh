@@ -3,7 +3,7 @@
 set -e
 
 # The printed times never go up, in a gang that's too large to be in order by luck.
-"$PROGRAM" crowd --gang 8 --effort 2 --frames 2 --directions 1 --scale 8 > crowd.txt
+"$PROGRAM" crowd --gang 8 --effort 2 --frames 3 --directions 1 --scale 8 > crowd.txt
 test "$(cut -d . -f 1 crowd.txt | tr -d '\n')" = 12345678
 sed 's/never caught$/03:00/; s/.* //' crowd.txt > times.txt
 sort -c -r times.txt

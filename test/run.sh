@@ -27,7 +27,7 @@ for sheet; do
 done
 
 # With a real search, the spec's three things each fool the parents for at least half an hour.
-"$PROGRAM" real --gang 3 --effort 25 --frames 2 --directions 1 --scale 8 > real.txt
+"$PROGRAM" real --gang 3 --effort 25 --frames 3 --directions 1 --scale 8 > real.txt
 for thing in reindeer spruce signpost; do
   grep -Eq ": $thing, .*(never caught|at 00:[345]|at 0[12]:)" real.txt
 done

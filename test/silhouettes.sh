@@ -2,7 +2,7 @@
 # Runs the built program, $PROGRAM, in an empty folder.
 set -e
 
-small="--gang 1 --effort 1 --frames 2 --directions 1 --scale 8"
+small="--gang 1 --effort 1 --frames 3 --directions 1 --scale 8"
 echo "P1 1 3 111" > post
 
 # A silhouette survives in the place of each kind of file, even when it's named through a link.
