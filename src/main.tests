@@ -104,6 +104,24 @@ test "a silhouette isn't saved over, even if it has a sheet's name" with scenari
   })
 }
 
+fn refused(name: Str) -> CommandResult {
+  CommandResult {
+    exit_code: 3,
+    stderr: "shadows: saving {name} would replace a silhouette, so move it or use another folder\n",
+  }
+}
+
+test "a refused run leaves an earlier run's results alone" with scenarios {
+  set_time_limit(120s)
+  with_tool(() => {
+    write_file("k/results.ppm", "earlier")
+    write_file("k/village.ppm", "P1 1 3 111")
+    before = disk_changes()
+    expect run_command("k --gang 1 --effort 1 --silhouette k/village.ppm") == refused("village.ppm")
+    expect disk_changes() == before and read_file_bytes("k/results.ppm")?.utf8_lossy() == "earlier"
+  })
+}
+
 fn save_small_sprites(frames: FrameCount) {
   save_sprites("sprites", [samples.entry(0)], Layout { frames, directions: 1, scale: 8 }, [])
 }
