@@ -1,6 +1,7 @@
 # Notes
 
 ## Open questions about the spec
+- If silhouettes clash with two rivals' story sheets, or with two rivals' sprite sheets, which should the refusal name? Those are saved winner first, and nobody has won before the search. So it names the rival who entered first. Saving them in that order too would make it exact, but would change which files a run leaves if it fails partway.
 - The spec doesn't say where a shadow is read. Here it's on a house's wall, since the midnight sun stretches a shadow on the ground past recognition.
 - It doesn't say when a disguise stops surviving. Here that's the first minute at which its likeness is under a fixed pass mark.
 - It doesn't say whether bodies may pass through each other outside the pose. Here they do, and their shadows stay honest. In 8-frame sheets of 144 real disguises, the snap's leap had an overlap of more than a centimeter in 123, and of 8 to 20 cm in 44, mostly a child's own legs or props. About 90 had one in the sprint and in the skid (up to 12 cm, mostly a prop in an arm), 53 in the dance (5 cm), and all as they were carried (8 cm). Should that be ruled out? It would take a search for each leap's path, and new ways to hold props and children, so most sheets would change.
@@ -15,6 +16,7 @@
 7. A run never saves over a silhouette that it was given.
 8. A silhouette with specks gives the same ranking and pictures as it does with them rubbed out, and nothing but a speck is ever dropped.
 9. No action is a still: at any number of frames that's allowed, its frames don't all show one pose, unless the disguise leaves no room to move.
+10. A run that's refused because it would replace a silhouette leaves the disk as it found it. Rule 7 comes first if a silhouette is linked into the folder while a run is under way: the run stops on reaching it.
 
 ## Other rules
 - The sun circles at 15° an hour, and is 4° high at midnight. A disguise that lasts until 03:00 is never caught.
@@ -31,5 +33,5 @@
 - Once its specks are gone, a supplied silhouette is cropped, stood on the ground and scaled to between 1.1 and 2.3 m. A part that's thinner than 2 cm at that size is thickened to 4 cm, but a silhouette with nothing thicker is refused. A text mark is square, and `X`, `x`, `*` and `@` are dark too.
 - There are at most 12 rivals, each with a color and a friend of their own.
 - Sheets are lettered in ASCII capitals. Any other character of a silhouette's name is shown as `?`.
-- A run replaces files of the same names in its folder, and leaves the others. If one of them is a silhouette that it was given, it stops there and exits with 3.
+- A run replaces files of the same names in its folder, and leaves the others. If one of them is a silhouette that it was given, it's refused before the search, naming the one that would be saved first. A silhouette under a name that this run doesn't save is fine.
 - sheets.json is an empty list from before the first sprite sheet is saved until after the last, so a run that stops partway leaves no false guide. Nothing is synced, so after a power cut, run it again.

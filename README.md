@@ -28,7 +28,7 @@ The first run takes about 40 seconds on four cores, and writes about 250 MB. It 
 
 Specks are ignored. A patch is a group of dark marks or pixels that are joined by their sides or corners, and one with fewer than a hundredth as many marks as the largest patch is a speck. That can't always tell dirt from drawing: a tiny detail is lost unless it's joined on, and a large blot is kept.
 
-It exits with 1 for a silhouette that it can't use, 2 for a wrong option and 3 if it can't save, or if a sheet would replace one of your silhouettes.
+It exits with 1 for a silhouette that it can't use, 2 for a wrong option and 3 if it can't save, or if a sheet would replace one of your silhouettes. That refusal comes before the search, and changes nothing on the disk.
 
 ## How sure it is
 **Proved:**
@@ -39,7 +39,8 @@ It exits with 1 for a silhouette that it can't use, 2 for a wrong option and 3 i
 - A shadow that's nowhere on its thing scores 0, and one scores 100% just when it's exact. The scores in between are only tested.
 - The program never reads the clock, or any random number that doesn't come from the seed.
 - Every file is saved by one function, which first checks that the file isn't a silhouette. That it's given all of them, and compares them rightly, is only tested.
-- A PPM's pixel data has every pixel in order. Its header is only tested.
+- Nothing is searched for, made or saved until a check for silhouettes in the way has found none. That it covers every file of the run is only tested.
+ data has every pixel in order. Its header is only tested.
 
 **Checked as it runs:** a pose is kept only if it's balanced and above the ground, with none of the solids that are drawn more than a centimeter inside another. It's proved that every rival's disguise, and every pose of a wobble or a yawn, has passed that check. Putting those poses into frames is only tested. So is the check itself, against a slow measurement of the solids. It lets a part overlap the one that it hangs from, such as a thigh and the trunk, or a prop and the forearm that holds it.
 

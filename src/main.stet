@@ -8,7 +8,7 @@ import system
 import ./action { Action, FrameCount }
 import ./contest { Entry }
 import ./drawing
-import ./gang { GangSize }
+import ./gang { GangSize, Rival }
 import ./results
 import ./search { Effort }
 import ./sprites { DirectionCount, Layout, Scale }
@@ -22,6 +22,11 @@ claim never uses Random
 
 // Every file is written by `save`.
 claim never uses files except [files.read, io.make_folders, save]
+
+// Nothing is searched for, made or saved until the run's files have passed their check.
+claim before contest.hold { check_files returned _ }
+claim before io.make_folders { check_files returned _ }
+claim before save { check_files returned _ }
 
 // Makes sprite sheets of children whose shadows pass for village things, and saves them in FOLDER.
 data Options {
@@ -50,24 +55,57 @@ fn read_thing(file: cli.File) -> Thing {
   }
 }
 
+const results_file = "results.ppm"
+const village_file = "village.ppm"
+const guide_file = "sheets.json"
+
+fn story_file(rival: Rival) -> Text { "{rival.child.name.lower_ascii()}.ppm" }
+
+fn sprites_folder(folder: Path) -> Path { "{folder}/sprites" }
+
 fn is_one_of(path: Path, inputs: [cli.File]) -> Bool {
   inputs.any(input => io.is_same_file(path, input.path()))
 }
 
+fn refusal(name: Str) -> error.Error {
+  error.other("saving {name} would replace a silhouette, so move it or use another folder")
+}
+
+// Fails at the first of a run's files that's a silhouette. They're in the order that they're saved
+// in, except that the rivals aren't ranked yet.
+fn check_files(folder: Path, rivals: [Rival], inputs: [cli.File]) {
+  claim if succeeds { is_one_of never returned true }
+
+  for name in [results_file, village_file] { check_file(folder, name, inputs) }
+  for rival in rivals { check_file(folder, story_file(rival), inputs) }
+
+  // If this is a link that the limits deny, each look inside it would log a complaint.
+  _ = io.stat(sprites_folder(folder)) catch _ { return }
+  check_file(sprites_folder(folder), guide_file, inputs)
+  for rival in rivals {
+    for action in Action.all {
+      check_file(sprites_folder(folder), sprites.file_name(rival, action), inputs)
+    }
+  }
+}
+
+fn check_file(folder: Path, name: Str, inputs: [cli.File]) {
+  // A file that can't be looked at isn't a refusal. `save` looks again, and reports it in its turn.
+  is_silhouette = is_one_of("{folder}/{name}", inputs) catch _ { return }
+  if is_silhouette { fail refusal(name) }
+}
+
 fn save(folder: Path, name: Str, contents: [u8], inputs: [cli.File]) {
-  // Nobody's silhouette is saved over.
+  // Nobody's silhouette is saved over, even if the folder changed during the search.
   claim before io.save(path, _, _) { is_one_of(path, inputs) returned false }
 
   file: Path = "{folder}/{name}"
-  if is_one_of(file, inputs) {
-    fail error.other("saving {name} would replace a silhouette, so move it or use another folder")
-  }
-
+  if is_one_of(file, inputs) { fail refusal(name) }
   io.save(file, contents, durable: false)
 }
 
 fn save_guides(folder: Path, guides: List<sprites.Guide>, inputs: [cli.File]) {
-  save(folder, "sheets.json", json.pretty(json.encode(guides)) + "\n", inputs)
+  save(folder, guide_file, json.pretty(json.encode(guides)) + "\n", inputs)
 }
 
 fn save_sprites(folder: Path, entries: [Entry], layout: Layout, inputs: [cli.File]) {
@@ -89,17 +127,19 @@ fn save_sprites(folder: Path, entries: [Entry], layout: Layout, inputs: [cli.Fil
 
 fn make_everything(options: Options, things: [Thing]) {
   (folder, inputs) = (options.folder.path(), options.silhouette)
+  rivals = gang.gather(options.seed, options.gang)
+  check_files(folder, rivals, inputs)
+
   io.make_folders(folder)
-  entries =
-    contest.hold(gang.gather(options.seed, options.gang), things, options.effort, options.seed)
-  save(folder, "results.ppm", results.sheet(entries, options.seed).to_ppm(), inputs)
-  save(folder, "village.ppm", village.sheet(entries).to_ppm(), inputs)
+  entries = contest.hold(rivals, things, options.effort, options.seed)
+  save(folder, results_file, results.sheet(entries, options.seed).to_ppm(), inputs)
+  save(folder, village_file, village.sheet(entries).to_ppm(), inputs)
   for entry in entries {
-    save(folder, "{entry.rival.child.name.lower_ascii()}.ppm", story.sheet(entry).to_ppm(), inputs)
+    save(folder, story_file(entry.rival), story.sheet(entry).to_ppm(), inputs)
   }
 
   layout = Layout { frames: options.frames, directions: options.directions, scale: options.scale }
-  save_sprites("{folder}/sprites", entries, layout, inputs)
+  save_sprites(sprites_folder(folder), entries, layout, inputs)
   for line in results.summary(entries) { Console.print(printf.replace_control_chars(line)) }
 }
 

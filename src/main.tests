@@ -122,6 +122,24 @@ test "a refused run leaves an earlier run's results alone" with scenarios {
   })
 }
 
+test "of two silhouettes in the way, the one that would be saved first is named" with scenarios {
+  files: List<Text> = [
+    "results.ppm", "village.ppm", "sunna.ppm", "sprites/sheets.json", "sprites/sunna-sprint.ppm",
+    "sprites/sunna-yawn.ppm", "sprites/sunna-dance.ppm",
+  ]
+  with_tool(() => {
+    for file in files { write_file("k/{file}", "#") }
+    for i, later in files {
+      for first in files[..i] {
+        for (a, b) in [(first, later), (later, first)] {
+          expect run_command("k --silhouette k/{a} --silhouette k/{b}")
+            == refused(first.trim_prefix("sprites/"))
+        }
+      }
+    }
+  })
+}
+
 fn save_small_sprites(frames: FrameCount) {
   save_sprites("sprites", [samples.entry(0)], Layout { frames, directions: 1, scale: 8 }, [])
 }

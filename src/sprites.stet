@@ -4,6 +4,7 @@ import math { tau }
 import ./action { Action, FrameCount }
 import ./camera { Camera }
 import ./contest { Entry }
+import ./gang { Rival }
 import ./geometry { Turn, about_y, origin }
 import ./motion { Scene }
 import ./picture { Picture, Point }
@@ -47,6 +48,10 @@ fn turned(scene: Scene, row: Int, directions: DirectionCount) -> List<Solid> {
   scene.solids().map(piece => piece.moved(facing(row, directions), origin))
 }
 
+pub fn file_name(rival: Rival, action: Action) -> Text {
+  "{rival.child.name.lower_ascii()}-{action.name}.ppm"
+}
+
 pub fn sheet(entry: Entry, action: Action, layout: Layout) -> Sheet {
   Layout { frames, directions, scale } = layout
   scenes = action.frames(entry, frames)
@@ -65,7 +70,7 @@ pub fn sheet(entry: Entry, action: Action, layout: Layout) -> Sheet {
 
   travels = scenes.map(scene => scene.travel) + [action.scene(entry, 1.0).travel]
   guide = Guide {
-    file: "{entry.rival.child.name.lower_ascii()}-{action.name}.ppm",
+    file: file_name(entry.rival, action),
     loops: action.loops,
     milliseconds: action.milliseconds,
     frames,

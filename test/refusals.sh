@@ -31,3 +31,18 @@ for file; do
   cp post "night/$file"
   expect_refusal "$file"
 done
+
+# Only this run's files count, and only the silhouettes that it was given. Runa is just a friend.
+small="--gang 1 --effort 2 --frames 3 --directions 1 --scale 8"
+mkdir sprites
+for _ in $(seq 20); do echo '..........#####'; done > sprites/sunna-dance.ppm
+sed '$s/$/#/' sprites/sunna-dance.ppm | tee results.ppm > runa.ppm
+code=0
+"$PROGRAM" . $small --silhouette sprites/sunna-dance.ppm > ranking 2> said || code=$?
+test $code = 3
+test ! -s ranking
+grep -q sunna-dance.ppm said
+"$PROGRAM" out $small --silhouette results.ppm > ranking
+echo "1. Sunna the fidget: results, all alone, caught at 01:57" | diff - ranking
+"$PROGRAM" . $small --silhouette runa.ppm > ranking
+echo "1. Sunna the fidget: runa, all alone, caught at 01:57" | diff - ranking
