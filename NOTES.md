@@ -2,16 +2,13 @@
 
 ## Open questions about the spec
 - If silhouettes clash with two rivals' story sheets, or with two rivals' sprite sheets, which should the refusal name? Those are saved winner first, and nobody has won before the search. So it names the rival who entered first. Saving them in that order too would make it exact, but would change which files a run leaves if it fails partway.
-- The spec doesn't say where a shadow is read. Here it's on a house's wall, since the midnight sun stretches a shadow on the ground past recognition.
-- It doesn't say when a disguise stops surviving. Here that's the first minute at which its likeness is under a fixed pass mark.
-- It doesn't say whether bodies may pass through each other outside the pose. Here they do, and their shadows stay honest. In 8-frame sheets of 144 real disguises, the snap's leap had an overlap of more than a centimeter in 123, and of 8 to 20 cm in 44, mostly a child's own legs or props. About 90 had one in the sprint and in the skid (up to 12 cm, mostly a prop in an arm), 53 in the dance (5 cm), and all as they were carried (8 cm). Should that be ruled out? It would take a search for each leap's path, and new ways to hold props and children, so most sheets would change.
 
 ## Rules that must always hold
 1. Every shadow is cast by the bodies and props in the picture, and the parents judge that same shadow.
 2. Children keep their proportions, in every pose and from every direction.
 3. Loops join, and a foot on the ground doesn't slide, except in the skid.
 4. A disguise is one that children could hold: balanced, above the ground, and with nobody inside anybody else. It stays so as they land in it, wobble and yawn.
-5. A disguise survives until the first minute that it fails, and nobody ranks below a rival who was caught sooner.
+5. A disguise survives until the first minute that its likeness is under 70%, and nobody ranks below a rival who was caught sooner.
 6. The same seed and options always give the same pictures.
 7. A run never saves over a silhouette that it was given.
 8. A silhouette with specks gives the same ranking and pictures as it does with them rubbed out, and nothing but a speck is ever dropped.
@@ -19,9 +16,11 @@
 10. A run that's refused because it would replace a silhouette leaves the disk as it found it. Rule 7 comes first if a silhouette is linked into the folder while a run is under way: the run stops on reaching it.
 
 ## Other rules
+- A shadow is judged on a house's wall, since the midnight sun stretches one on the ground past recognition.
 - The sun circles at 15° an hour, and is 4° high at midnight. A disguise that lasts until 03:00 is never caught.
 - The parents' eyes follow a shadow as it slides along the wall and sinks over its foot, so only a change of shape counts against it. They ignore the shadow of the feet and ankles, which is already on the ground at midnight.
 - Hats, hair, smocks and props take up room as bodies do. Things that touch may press 1 cm into each other.
+- Bodies and props may overlap in the sprint, the skid, the snap before it lands, the dance and while being carried.
 - In the pose, each joint moves only as far as there's room, so children in a tight disguise wobble and stretch less.
 - A tie in survival goes to the better likeness over the whole night.
 - A sheet has at least 3 frames.

@@ -56,4 +56,4 @@ It exits with 1 for a silhouette that it can't use, 2 for a wrong option and 3 i
 - A silhouette loses its specks and nothing else, as a slow model of the rule says, and gives the same ranking and pictures as a clean one.
 - Silhouettes are read correctly and in time and memory in proportion to their files, the search finds passable disguises, and a seed repeats exactly, on one core or several.
 
-**Not checked:** collisions outside the pose, which are common. In the leap of the snap, legs and props pass through their own child or the friend, and a prop or a hand dips into a body as they run, skid, dance or are carried. NOTES.md asks whether that matters.
+**Not checked:** collisions outside the pose, which are common. In the leap of the snap, legs and props pass through their own child or the friend, and a prop or a hand dips into a body as they run, skid, dance or are carried. That's allowed, since it hardly shows at a sprite's size.
