@@ -1,7 +1,7 @@
 # Notes
 
 ## Open questions about the spec
-- If silhouettes clash with two rivals' story sheets, or with two rivals' sprite sheets, which should the refusal name? Those are saved winner first, and nobody has won before the search. So it names the rival who entered first. Saving them in that order too would make it exact, but would change which files a run leaves if it fails partway.
+None.
 
 ## Rules that must always hold
 1. Every shadow is cast by the bodies and props in the picture, and the parents judge that same shadow.
@@ -14,6 +14,9 @@
 8. A silhouette with specks gives the same ranking and pictures as it does with them rubbed out, and nothing but a speck is ever dropped.
 9. No action is a still: at any number of frames that's allowed, its frames don't all show one pose, unless the disguise leaves no room to move.
 10. A run that's refused because it would replace a silhouette leaves the disk as it found it. Rule 7 comes first if a silhouette is linked into the folder while a run is under way: the run stops on reaching it.
+11. Laying the shadow and then the body over a sheet's bare ground and wall gives that sheet again, within 3 levels in each channel, except in pixels where two edges meet.
+12. Every shadow in a wall sheet or a layer is cast by that cell's bodies and props. In each row of a wall sheet, the wobble's first frame shows the very shadow that the parents judged in that minute.
+13. `--wall` and `--layers` only add files and parts of the guide. They change neither the ranking nor any other picture.
 
 ## Other rules
 - A shadow is judged on a house's wall, since the midnight sun stretches one on the ground past recognition.
@@ -25,6 +28,12 @@
 - A tie in survival goes to the better likeness over the whole night.
 - A sheet has at least 3 frames.
 - The grids in sprites/ are lit by the 18:00 sun, so that each whole shadow fits in its cell. The disguises only read on the wall, in the other sheets.
+- A wall sheet's wall is the house's white card, so it dims a little as the sun moves round. Its cells are tall enough for the wall's foot to cross both of their sides.
+- A TIME has two digits on each side of its colon, and `caught` is in small letters.
+- The skid's sawdust counts as a prop, in the layers and in the shadows.
+- A body layer's colors aren't multiplied by the matte.
+- The layers show what their sheet does, so a sliver of shadow that's too thin for the sheet to catch isn't in them either.
+- Each grid is saved, then its matte, body and shadow, then its wall sheet and that one's three.
 - A picture at the wall grows if it has to, so that it shows the whole of each child, prop and shadow.
 - Rivals take the things in turn, starting with the reindeer, the spruce and the signpost. Supplied silhouettes replace those, and there can't be more of them than rivals.
 - Each village thing has a few props to choose from, and a supplied one has them all.
@@ -32,5 +41,5 @@
 - Once its specks are gone, a supplied silhouette is cropped, stood on the ground and scaled to between 1.1 and 2.3 m. A part that's thinner than 2 cm at that size is thickened to 4 cm, but a silhouette with nothing thicker is refused. A text mark is square, and `X`, `x`, `*` and `@` are dark too.
 - There are at most 12 rivals, each with a color and a friend of their own.
 - Sheets are lettered in ASCII capitals. Any other character of a silhouette's name is shown as `?`.
-- A run replaces files of the same names in its folder, and leaves the others. If one of them is a silhouette that it was given, it's refused before the search, naming the one that would be saved first. A silhouette under a name that this run doesn't save is fine.
+- A run replaces files of the same names in its folder, and leaves the others. If one of them is a silhouette that it was given, it's refused before the search, naming the one that would be saved first. Between two rivals, it names the one who entered first. A silhouette under a name that this run doesn't save is fine.
 - sheets.json is an empty list from before the first sprite sheet is saved until after the last, so a run that stops partway leaves no false guide. Nothing is synced, so after a power cut, run it again.
