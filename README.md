@@ -40,7 +40,7 @@ It exits with 1 for a silhouette that it can't use, 2 for a wrong option and 3 i
 - The program never reads the clock, or any random number that doesn't come from the seed.
 - Every file is saved by one function, which first checks that the file isn't a silhouette. That it's given all of them, and compares them rightly, is only tested.
 - Nothing is searched for, made or saved until a check for silhouettes in the way has found none. That it covers every file of the run is only tested.
- data has every pixel in order. Its header is only tested.
+- A PPM's pixel data has every pixel in order. Its header is only tested.
 
 **Checked as it runs:** a pose is kept only if it's balanced and above the ground, with none of the solids that are drawn more than a centimeter inside another. It's proved that every rival's disguise, and every pose of a wobble or a yawn, has passed that check. Putting those poses into frames is only tested. So is the check itself, against a slow measurement of the solids. It lets a part overlap the one that it hangs from, such as a thigh and the trunk, or a prop and the forearm that holds it.
 
