@@ -2,8 +2,9 @@
 import parallel
 import vectors
 import ./camera { View }
-import ./geometry { Vec, unit, up }
+import ./geometry { Vec, unit, up, vec }
 import ./picture { Color, Picture, Pixel, Point, color, point }
+import ./scenery
 import ./solid { Hit, Ray, Shape, Solid }
 
 const board = color(0xeeede9)
@@ -69,7 +70,22 @@ fn Beam.is_blocked(self, ray: Ray) -> Bool {
     .any(index => @solids[index].shape.entry(ray) is some(hit) and hit.distance > 0.0)
 }
 
-type Studio { view: View, sun: Vec, sight: Beam, light: Beam }
+// What's behind the solids. The wall is white card without an end or a top, where a house's would
+// be. It casts no shadow, so the sun has to be in front of it, as it is all through the contest.
+pub type Backdrop = ground | ground_and_wall
+
+type Studio { view: View, sun: Vec, sight: Beam, light: Beam, backdrop: Backdrop }
+
+fn Studio.new(solids: [Solid], sun: Vec, view: View, backdrop: Backdrop) -> Studio {
+  Studio { view, sun, sight: Beam(solids, view.camera.axes.z), light: Beam(solids, sun), backdrop }
+}
+
+fn Studio.backdrop_hit(self, ray: Ray) -> Hit {
+  ground = Hit { distance: -ray.from.y / ray.direction.y, normal: up }
+  if @backdrop is :ground { return ground }
+  distance = -(ray.from.z + scenery.wall_distance) / ray.direction.z
+  if distance < ground.distance { Hit { distance, normal: vec(0.0, 0.0, 1.0) } } else { ground }
+}
 
 // Returns how squarely the sun strikes a surface, which is 0 in shadow.
 fn Studio.sunshine(self, at: Vec, normal: Vec) -> F64 {
@@ -83,7 +99,7 @@ fn Studio.sunshine(self, at: Vec, normal: Vec) -> F64 {
 
 fn Studio.sample(self, pixel: Point) -> Color {
   ray = @view.ray(pixel)
-  var nearest = Hit { distance: -ray.from.y / ray.direction.y, normal: up }, seen: Int? = none
+  var nearest = @backdrop_hit(ray), seen: Int? = none
   for index in @sight.candidates(ray.from) {
     if @sight.solids[index].shape.entry(ray) is some(hit) and hit.distance < nearest.distance {
       nearest = hit
@@ -93,7 +109,7 @@ fn Studio.sample(self, pixel: Point) -> Color {
 
   (at, normal) = (ray.at(nearest.distance), nearest.normal)
   sunshine = @sunshine(at, normal)
-  index = seen else return board * if sunshine > 0.0 { sunlight } else { skylight }
+  index = seen else return backdrop_color(sunshine, normal)
   piece = @sight.solids[index]
   rounded_light =
     (bounced_light * (1.0 + 0.12 * normal.y)).mix(sunlight, sunshine * (1.6 - 0.6 * sunshine))
@@ -103,6 +119,11 @@ fn Studio.sample(self, pixel: Point) -> Color {
     :card(tone) =>
       tone * card_light(sunshine, normal) * pencil(piece.shape, at, 1.1 / @view.camera.scale)
   }
+}
+
+fn backdrop_color(sunshine: F64, normal: Vec) -> Color {
+  if normal != up { return card_light(sunshine, normal) }
+  board * if sunshine > 0.0 { sunlight } else { skylight }
 }
 
 fn card_light(sunshine: F64, normal: Vec) -> Color {
@@ -154,8 +175,8 @@ fn is_on_edge(draft: Picture, x: Int, y: Int) -> Bool {
 }
 
 // `sun` is the direction toward the sun.
-pub fn photograph(solids: [Solid], sun: Vec, view: View) -> Picture {
-  studio = Studio { view, sun, sight: Beam(solids, view.camera.axes.z), light: Beam(solids, sun) }
+pub fn photograph(solids: [Solid], sun: Vec, view: View, backdrop: Backdrop = :ground) -> Picture {
+  studio = Studio(solids, sun, view, backdrop)
   if studio.samples_needed() > 1 {
     return develop(view, (x, y) => studio.smooth_sample(x, y).pixel())
   }

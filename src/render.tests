@@ -42,6 +42,31 @@ test "a ball covers the same area from every direction, near or far" {
   expect (area - 314).abs() <= 8
 }
 
+test "the endless wall looks like the house's, and stands where it does" {
+  (solids, toward_sun) = (samples.found(1).disguise.solids(), sun.direction(each(0, 100)))
+  view = Camera(36.0, 14.0, 50.0).view(vectors.vec2(0.4, -0.5), point(4, 2))
+  endless = photograph(solids, toward_sun, view, :ground_and_wall)
+  house = photograph(scenery.house() + solids, toward_sun, view)
+  for y in 0..view.height {
+    for x in 0..view.width {
+      // The house has a pencil line along its foot.
+      ray = view.ray(point(x, y) + 0.5)
+      if ray.at((-2.2 - ray.from.z) / ray.direction.z).y.abs() < 0.06 { continue }
+      expect endless.at(x, y) == house.at(x, y)
+    }
+  }
+}
+
+test "it catches a shadow far beyond the house's ends and eaves" {
+  (center, toward_sun) = (vec(each(-40.0, 40.0), each(1.0, 30.0), 0.0), sun.direction(100))
+  lens = Camera(36.0, 14.0, 20.0)
+  spot = lens.project(center - toward_sun * (2.2 / toward_sun.z))
+  view = View { camera: lens, width: 1, height: 1, anchor: -spot }
+  expect photograph([], toward_sun, view, :ground_and_wall).at(0, 0) == color(0xfcf8ee).pixel()
+  expect photograph([red.ball(center, 0.3)], toward_sun, view, :ground_and_wall).at(0, 0)
+    == color(0x6a8dd4).pixel()
+}
+
 // Each piece of a prop has to show. It's held so high that its shadow is out of the picture.
 fn check_visible(held: Prop, grip: Grip, x: F64, scale: Int) {
   solids = held.solids(vec(x, 9.0, 0.0), grip)
@@ -72,7 +97,7 @@ test "nor can any prop, at any scale or angle" (
 test "all night, the parents judge the shadow that's drawn, on the wall or on the ground" {
   solids = samples.found(each(0..samples.found_count)).disguise.solids()
   minute = each(0, 50, 100, 150, 179)
-  on_ground = check_judged_shadow(solids, minute)
+  on_ground = check_judged_shadow(solids, minute, each(Backdrop.all))
   expect if minute == 0 { on_ground == 0 } else { minute < 150 or on_ground > 10 }
 }
 
@@ -80,23 +105,18 @@ test "they count each cell of it that's drawn off the edge of their grid" {
   solids =
     samples.found(1).disguise.solids().map(piece => piece.moved(about_y(0.0), vec(1.0, 0.0, 0.0)))
   minute = each(0, 179)
-  _ = check_judged_shadow(solids, minute)
+  _ = check_judged_shadow(solids, minute, each(Backdrop.all))
   expect shadow.cast(solids, minute).stray > 20
 }
 
 // Looks at the very spot where each cell's sunbeam lands, which is a point and not a whole pixel,
 // so the two have to agree exactly. Returns how many of the dark cells are on the ground.
-fn check_judged_shadow(children: [Solid], minute: Int) -> Int {
+fn check_judged_shadow(children: [Solid], minute: Int, backdrop: Backdrop) -> Int {
   (judged, toward_sun) = (shadow.cast(children, minute), sun.direction(minute))
-  solids = scenery.house() + children
+  solids = if backdrop is :ground { scenery.house() + children } else { copy children }
   studios = [36.0, -40.0, 70.0, -75.0, 0.0].map(yaw => {
     view = Camera(yaw, 14.0, 80.0).view(point(0, 0), point(1, 1))
-    Studio {
-      view,
-      sun: toward_sun,
-      sight: Beam(solids, view.camera.axes.z),
-      light: Beam(solids, toward_sun),
-    }
+    Studio(solids, toward_sun, view, backdrop)
   })
 
   // Look farther beyond the grid as the night goes on, since a shadow spreads.
