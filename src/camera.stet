@@ -57,6 +57,8 @@ fn Frame.stretch(edit self, across: (F64, F64), upward: (F64, F64)) {
   @high = @high.max(vectors.vec2(across.1, upward.1) + border)
 }
 
+pub fn Frame.include_point(edit self, at: Point) { @stretch((at.x, at.x), (at.y, at.y)) }
+
 pub fn Frame.view(self) -> View { @camera.view(@low, @high) }
 
 // Returns how far a shape's shadow on a plane starts and ends along `axis`.
@@ -69,7 +71,7 @@ pub fn shadow_extent(shape: Shape, axis: Vec, sun: Vec, plane: Plane) -> (F64, F
 // Frames the solids and the whole of their shadows on open ground.
 pub fn Camera.view_around(self, solids: [Solid], sun: Vec) -> View {
   var frame = Frame { camera: self, low: point(0, 0), high: point(0, 0) }
-  frame.stretch((0.0, 0.0), (0.0, 0.0))
+  frame.include_point(point(0, 0))
   for piece in solids {
     frame.include(piece.shape)
     frame.include_shadow(piece.shape, sun, Plane { normal: up, distance: 0.0 })

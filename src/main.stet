@@ -11,10 +11,11 @@ import ./drawing
 import ./gang { GangSize, Rival }
 import ./results
 import ./search { Effort }
-import ./sprites { DirectionCount, Layout, Scale }
+import ./sprites { DirectionCount, Layout, Scale, Sheet }
 import ./story
 import ./thing { Thing }
 import ./village
+import ./wall
 
 // A seed can only repeat if nothing else that varies gets in.
 claim never uses Clock
@@ -38,9 +39,12 @@ data Options {
   frames: FrameCount = 8,          // columns in a sprite sheet
   directions: DirectionCount = 4,  // rows in a sprite sheet
   scale: Scale = 64,               // a sprite's pixels to a meter
+  wall: WallTimes,                 // a row for the wall sheets: 00:00 to 02:59, or caught
 } where silhouette.size <= gang, "each --silhouette needs a rival, so raise --gang"
 
-Options is cli.Cli { folder as "FOLDER" }
+type WallTimes = List<wall.Time> where it.size <= 8, "can be given at most 8 times"
+
+Options is cli.Cli { folder as "FOLDER", wall as "--wall TIME" }
 
 type BadSilhouette { message: Text }
 
@@ -73,7 +77,7 @@ fn refusal(name: Str) -> error.Error {
 
 // Fails at the first of a run's files that's a silhouette. They're in the order that they're saved
 // in, except that the rivals aren't ranked yet.
-fn check_files(folder: Path, rivals: [Rival], inputs: [cli.File]) {
+fn check_files(folder: Path, rivals: [Rival], layout: Layout, inputs: [cli.File]) {
   claim if succeeds { is_one_of never returned true }
 
   for name in [results_file, village_file] { check_file(folder, name, inputs) }
@@ -84,7 +88,9 @@ fn check_files(folder: Path, rivals: [Rival], inputs: [cli.File]) {
   check_file(sprites_folder(folder), guide_file, inputs)
   for rival in rivals {
     for action in Action.all {
-      check_file(sprites_folder(folder), sprites.file_name(rival, action), inputs)
+      for name in sprites.file_names(rival, action, layout) {
+        check_file(sprites_folder(folder), name, inputs)
+      }
     }
   }
 }
@@ -108,6 +114,11 @@ fn save_guides(folder: Path, guides: List<sprites.Guide>, inputs: [cli.File]) {
   save(folder, guide_file, json.pretty(json.encode(guides)) + "\n", inputs)
 }
 
+fn save_sheet(folder: Path, sheet: Sheet, inputs: [cli.File]) -> sprites.Guide {
+  save(folder, sheet.guide.file, sheet.picture.to_ppm(), inputs)
+  sheet.guide
+}
+
 fn save_sprites(folder: Path, entries: [Entry], layout: Layout, inputs: [cli.File]) {
   io.make_folders(folder)
 
@@ -116,9 +127,10 @@ fn save_sprites(folder: Path, entries: [Entry], layout: Layout, inputs: [cli.Fil
   var guides = List<sprites.Guide>()
   for entry in entries {
     for action in Action.all {
-      sheet = sprites.sheet(entry, action, layout)
-      save(folder, sheet.guide.file, sheet.picture.to_ppm(), inputs)
-      guides.push(sheet.guide)
+      guides.push(save_sheet(folder, sprites.sheet(entry, action, layout), inputs))
+      if not layout.wall_times.is_empty() {
+        guides.push(save_sheet(folder, sprites.wall_sheet(entry, action, layout), inputs))
+      }
     }
   }
 
@@ -128,7 +140,14 @@ fn save_sprites(folder: Path, entries: [Entry], layout: Layout, inputs: [cli.Fil
 fn make_everything(options: Options, things: [Thing]) {
   (folder, inputs) = (options.folder.path(), options.silhouette)
   rivals = gang.gather(options.seed, options.gang)
-  check_files(folder, rivals, inputs)
+  layout = Layout {
+    frames: options.frames,
+    directions: options.directions,
+    scale: options.scale,
+    wall_times: options.wall,
+  }
+
+  check_files(folder, rivals, layout, inputs)
 
   io.make_folders(folder)
   entries = contest.hold(rivals, things, options.effort, options.seed)
@@ -138,7 +157,6 @@ fn make_everything(options: Options, things: [Thing]) {
     save(folder, story_file(entry.rival), story.sheet(entry).to_ppm(), inputs)
   }
 
-  layout = Layout { frames: options.frames, directions: options.directions, scale: options.scale }
   save_sprites(sprites_folder(folder), entries, layout, inputs)
   for line in results.summary(entries) { Console.print(printf.replace_control_chars(line)) }
 }

@@ -28,6 +28,21 @@ test "two frames are too few" with scenarios {
   })
 }
 
+test "a time outside the night, or a ninth one, exits with 2 and saves nothing" with scenarios {
+  nine = List.filled_by(9, i => "00:{(5 * i).zero_pad(2)}").join(" --wall ")
+  with_tool(() => {
+    before = disk_changes()
+    for times in ["03:00", "00:30 --wall 00:60", "0:30", "never", "", nine] {
+      run = run_command(
+        "out --gang 1 --effort 2 --frames 3 --directions 1 --scale 8 --wall {times}"
+      )
+      expect run.exit_code == 2 and run.stdout == "" and run.stderr.contains("wall")
+    }
+
+    expect disk_changes() == before
+  })
+}
+
 fn disk_changes() -> Int { main_host().edit_disk(disk => disk.changes_tried) }
 
 const quickly = "--effort 1 --gang 2 --frames 3 --directions 1 --scale 8"
@@ -58,10 +73,10 @@ fn check_guides(read_saved: fn(Str) -> List<u8>?) {
   guides = json.decode<List<sprites.Guide>>(saved.utf8_lossy()) catch e { panic("{e}") }
   expect Set.of(guides.map(guide => guide.file)).size == guides.size
   for guide in guides {
-    header = "P6\n{guide.frames * guide.cell_width} {guide.directions * guide.cell_height}\n"
+    rows = guide.rows?.size else guide.directions
+    header = "P6\n{guide.frames * guide.cell_width} {rows * guide.cell_height}\n"
     expect read_saved(guide.file) is some(sheet) and sheet.starts_with(header)
-    expect guide.step_after_frame.map(row => row.size)
-      == List.filled(guide.directions, guide.frames)
+    expect guide.step_after_frame.map(row => row.size) == List.filled(rows, guide.frames)
   }
 }
 
@@ -125,19 +140,44 @@ test "a refused run leaves an earlier run's results alone" with scenarios {
 test "of two silhouettes in the way, the one that would be saved first is named" with scenarios {
   files: List<Text> = [
     "results.ppm", "village.ppm", "sunna.ppm", "sprites/sheets.json", "sprites/sunna-sprint.ppm",
-    "sprites/sunna-yawn.ppm", "sprites/sunna-dance.ppm",
+    "sprites/sunna-sprint-wall.ppm", "sprites/sunna-yawn.ppm", "sprites/sunna-yawn-wall.ppm",
+    "sprites/sunna-dance.ppm",
   ]
   with_tool(() => {
     for file in files { write_file("k/{file}", "#") }
     for i, later in files {
       for first in files[..i] {
         for (a, b) in [(first, later), (later, first)] {
-          expect run_command("k --silhouette k/{a} --silhouette k/{b}")
+          expect run_command("k --wall caught --silhouette k/{a} --silhouette k/{b}")
             == refused(first.trim_prefix("sprites/"))
         }
       }
     }
   })
+}
+
+test "between two rivals, it names the one who entered first" with scenarios {
+  with_tool(() => {
+    for file in ["ante-sprint.ppm", "sunna-dance-wall.ppm"] { write_file("k/sprites/{file}", "#") }
+    silhouettes =
+      "--silhouette k/sprites/ante-sprint.ppm --silhouette k/sprites/sunna-dance-wall.ppm"
+    expect run_command("k {silhouettes} --wall 00:00") == refused("sunna-dance-wall.ppm")
+    expect run_command("k {silhouettes}") == refused("ante-sprint.ppm")
+  })
+}
+
+test "each wall sheet follows its grid in the guide, and only it has a foot and rows"
+    with Fs, Disk, FileInfo, FileControl = FakeDisk.new() {
+  entry = samples.found(0)
+  layout = Layout { frames: 3, directions: 2, scale: 8, wall_times: [:caught, :at(0), :at(0)] }
+  save_sprites("sprites", [entry], layout, [])
+  check_guides(name => Fs.files.get("sprites/{name}"))
+  saved = Fs.files["sprites/sheets.json"].utf8_lossy()
+  name = entry.rival.child.name.lower_ascii()
+  expect json.decode<List<sprites.Guide>>(saved).map(guide => guide.file)
+    == Action.all.flat_map(action => ["{name}-{action.name}.ppm", "{name}-{action.name}-wall.ppm"])
+  expect saved.count(`"wall_foot"`) == 7 and saved.count(`"rows"`) == 7
+  expect saved.count(`"time": "02:59"`) == 7 and saved.count(`"caught": false`) == 3 * 7
 }
 
 fn save_small_sprites(frames: FrameCount) {

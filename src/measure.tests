@@ -16,6 +16,10 @@ const directions: List<Vec> = List.filled_by(60, i => {
   vec(angle.cos(), 0.0, angle.sin()) * (1.0 - y * y).sqrt() + up * y
 })
 
+pub fn outermost_points(shape: Shape) -> List<Vec> {
+  directions.map(direction => shape.farthest(direction))
+}
+
 fn overlap_along(a: Shape, b: Shape, direction: Vec) -> F64 {
   (a.farthest(direction) - b.farthest(-direction)).dot(direction)
 }

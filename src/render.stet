@@ -2,7 +2,7 @@
 import parallel
 import vectors
 import ./camera { View }
-import ./geometry { Vec, unit, up, vec }
+import ./geometry { Vec, unit, up }
 import ./picture { Color, Picture, Pixel, Point, color, point }
 import ./scenery
 import ./solid { Hit, Ray, Shape, Solid }
@@ -84,7 +84,7 @@ fn Studio.backdrop_hit(self, ray: Ray) -> Hit {
   ground = Hit { distance: -ray.from.y / ray.direction.y, normal: up }
   if @backdrop is :ground { return ground }
   distance = -(ray.from.z + scenery.wall_distance) / ray.direction.z
-  if distance < ground.distance { Hit { distance, normal: vec(0.0, 0.0, 1.0) } } else { ground }
+  if distance < ground.distance { Hit { distance, normal: scenery.wall.normal } } else { ground }
 }
 
 // Returns how squarely the sun strikes a surface, which is 0 in shadow.

@@ -6,6 +6,7 @@ import ./picture { color }
 import ./solid { Finish, Shape, Solid }
 
 pub const wall_distance = 2.2
+pub const wall = Plane { normal: vec(0.0, 0.0, 1.0), distance: -wall_distance }
 
 const card: Finish = :card(color(0xffffff))
 const gray_card: Finish = :card(color(0xcfd6e0))
@@ -20,7 +21,6 @@ const house_depth = 2.6
 // Returns an upright plane that a shape's shadow gets no farther than. That's the wall, unless some
 // of the shadow goes over the eaves and up the roof.
 pub fn backstop(shape: Shape, toward_sun: Vec) -> Plane {
-  wall = Plane { normal: vec(0.0, 0.0, 1.0), distance: -wall_distance }
   (_, top) = camera.shadow_extent(shape, up, toward_sun, wall)
   Plane { ..wall, distance: wall.distance - max(top - wall_height, 0.0) }
 }

@@ -1,23 +1,32 @@
-// Sprite sheets: a bare grid of equal cells on open ground, under the long light of bedtime.
+// Sprite sheets, which are bare rows of equal cells. A grid is on open ground, under the long light
+// of bedtime, and a wall sheet is at the wall, during the contest.
 import json { Json }
 import math { tau }
 import ./action { Action, FrameCount }
-import ./camera { Camera }
+import ./camera { Camera, View }
 import ./contest { Entry }
 import ./gang { Rival }
-import ./geometry { Turn, about_y, origin }
+import ./geometry { Turn, Vec, about_y, origin }
 import ./motion { Scene }
 import ./picture { Picture, Point }
-import ./render
+import ./plate
+import ./render { Backdrop }
 import ./solid { Solid }
+import ./story
 import ./sun
+import ./wall
 
 pub type DirectionCount = Int where 1 <= it <= 16
 
 // This is in pixels to a meter.
 pub type Scale = Int where 8 <= it <= 128
 
-pub data Layout { frames: FrameCount, directions: DirectionCount, scale: Scale }
+pub data Layout {
+  frames: FrameCount,
+  directions: DirectionCount,
+  scale: Scale,
+  wall_times: List<wall.Time> = [],
+}
 
 // What a game needs to know to play a sheet. Distances are in pixels, to the right and down.
 pub data Guide {
@@ -30,6 +39,8 @@ pub data Guide {
   cell_height: Int,
   anchor: Point,
   step_after_frame: List<List<Point>>,  // For each row, the moves that keep the feet from sliding.
+  wall_foot: List<Point>? = none,
+  rows: List<wall.Row>? = none,
 }
 
 pub Guide is Json
@@ -48,40 +59,80 @@ fn turned(scene: Scene, row: Int, directions: DirectionCount) -> List<Solid> {
   scene.solids().map(piece => piece.moved(facing(row, directions), origin))
 }
 
-pub fn file_name(rival: Rival, action: Action) -> Text {
-  "{rival.child.name.lower_ascii()}-{action.name}.ppm"
+fn file_name(rival: Rival, action: Action, backdrop: Backdrop) -> Text {
+  place = if backdrop is :ground { "" } else { "-wall" }
+  "{rival.child.name.lower_ascii()}-{action.name}{place}.ppm"
 }
 
+// Returns the pictures of one action, in the order that they're saved in.
+pub fn file_names(rival: Rival, action: Action, layout: Layout) -> List<Text> {
+  var names: List<Text> = [file_name(rival, action, :ground)]
+  if not layout.wall_times.is_empty() { names.push(file_name(rival, action, :ground_and_wall)) }
+  names
+}
+
+// One row of a sheet. It has the solids in each frame, and the directions of the sun and of travel.
+data Strip { cells: List<List<Solid>>, toward_sun: Vec, forward: Vec }
+
 pub fn sheet(entry: Entry, action: Action, layout: Layout) -> Sheet {
-  Layout { frames, directions, scale } = layout
-  scenes = action.frames(entry, frames)
+  Layout { frames, directions, scale, .. } = layout
+  (scenes, toward_sun) = (action.frames(entry, frames), sun.direction(sun.bedtime))
+  strips = List.filled_by(directions, row => Strip {
+    cells: scenes.map(scene => turned(scene, row, directions)),
+    toward_sun,
+    forward: facing(row, directions).x,
+  })
+
+  solids = strips.flat_map(strip => strip.cells.flat_map(cell => cell))
+  view = Camera(camera_yaw, 24.0, F64(scale)).view_around(solids, toward_sun)
+  assembled(entry, action, scenes, strips, view, :ground)
+}
+
+pub fn wall_sheet(entry: Entry, action: Action, layout: Layout) -> Sheet {
+  require not layout.wall_times.is_empty()
+
+  minutes = layout.wall_times.map(time => time.minute(entry))
+  suns = minutes.map(minute => sun.direction(minute))
+  scenes = action.frames(entry, layout.frames)
   cells =
-    List.filled_by(directions * frames, i => turned(scenes[i % frames], i / frames, directions))
-  toward_sun = sun.direction(sun.bedtime)
-  view = Camera(camera_yaw, 24.0, F64(scale)).view_around(cells.flat_map(cell => cell), toward_sun)
-  var page = Picture(frames * view.width, directions * view.height, picture.color(0))
-  for i, cell in cells {
-    page.paste(
-      render.photograph(cell, toward_sun, view),
-      i % frames * view.width,
-      i / frames * view.height,
-    )
+    scenes.map(scene => scene.solids().map(piece => piece.moved(story.facing(action), origin)))
+  strips = suns.map(toward_sun => Strip { cells, toward_sun, forward: wall.along })
+  view = wall.view_around(plate.lane_camera(F64(layout.scale)), cells.flat_map(cell => cell), suns)
+
+  var made = assembled(entry, action, scenes, strips, view, :ground_and_wall)
+  made.guide.directions = 1
+  made.guide.wall_foot = wall.foot(view)
+  made.guide.rows = minutes.map(minute => wall.Row(entry, minute))
+  made
+}
+
+fn assembled(
+  entry: Entry,
+  action: Action,
+  scenes: [Scene],
+  strips: [Strip],
+  view: View,
+  backdrop: Backdrop,
+) -> Sheet {
+  var page = Picture(scenes.size * view.width, strips.size * view.height, picture.color(0))
+  for row, strip in strips {
+    for column, cell in strip.cells {
+      (left, top) = (column * view.width, row * view.height)
+      page.paste(render.photograph(cell, strip.toward_sun, view, backdrop), left, top)
+    }
   }
 
   travels = scenes.map(scene => scene.travel) + [action.scene(entry, 1.0).travel]
   guide = Guide {
-    file: file_name(entry.rival, action),
+    file: file_name(entry.rival, action, backdrop),
     loops: action.loops,
     milliseconds: action.milliseconds,
-    frames,
-    directions,
+    frames: scenes.size,
+    directions: strips.size,
     cell_width: view.width,
     cell_height: view.height,
     anchor: view.anchor,
-    step_after_frame: List.filled_by(
-      directions,
-      row => steps(travels, view.camera.project(facing(row, directions).x)),
-    ),
+    step_after_frame: strips.map(strip => steps(travels, view.camera.project(strip.forward))),
   }
 
   Sheet { picture: page, guide }

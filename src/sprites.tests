@@ -175,3 +175,118 @@ test "a sprint moves on steadily through the join, and a skid ends at a stop" {
   skid = sheet(entry, :skid, layout).guide.step_after_frame[0]
   expect (skid.sum(move => move.x) - 0.8 * 8.0).abs() < 0.005 and skid.last() == point(0, 0)
 }
+
+fn at_the_wall(minutes: [Int], frames: FrameCount, scale: Scale) -> Layout {
+  Layout { frames, directions: 5, scale, wall_times: minutes.map(minute => wall.Time.at(minute)) }
+}
+
+// This is the story sheet's camera, as a game would work it out from the guide.
+fn wall_view(guide: Guide, scale: Int) -> View {
+  camera = Camera(36.0, 14.0, F64(scale))
+  View { camera, width: guide.cell_width, height: guide.cell_height, anchor: guide.anchor }
+}
+
+fn on_the_wall(solids: [Solid], minute: Int, view: View) -> Picture {
+  render.photograph(solids, sun.direction(minute), view, :ground_and_wall)
+}
+
+test "a wall sheet has a row for each time, in order and with repeats, and a column for each frame" {
+  (entry, action, minutes) = (samples.found(1), each(Action.all), [120, 0, 120, 179])
+  Sheet { picture: page, guide } = wall_sheet(entry, action, at_the_wall(minutes, 3, 8))
+  expect page.width == 3 * guide.cell_width and page.height == 4 * guide.cell_height
+  expect guide.frames == 3 and guide.directions == 1 and guide.step_after_frame.size == 4
+  expect guide.rows?.map(row => row.time) == ["02:00", "00:00", "02:00", "02:59"]
+  turn = about_y(if action is :dance { -1.25 } else { 0.0 })
+  for row, minute in minutes {
+    for frame, scene in action.frames(entry, 3) {
+      solids = scene.solids().map(piece => piece.moved(turn, origin))
+      photo = on_the_wall(solids, minute, wall_view(guide, 8))
+      expect measure.has_picture(page, photo, frame * photo.width, row * photo.height)
+    }
+  }
+}
+
+// render.tests shows that a photograph of the disguise has the judged shadow, cell for cell.
+test "in each row, the wobble begins with the very disguise that's judged, under that minute's sun" {
+  var entry = samples.found(each(0..samples.found_count))
+  entry.likenesses[77] = 699
+  layout = Layout { frames: 3, directions: 1, scale: 24, wall_times: [:at(0), :caught, :at(179)] }
+  Sheet { picture: page, guide } = wall_sheet(entry, :wobble, layout)
+  for row, minute in [0, 77, 179] {
+    photo = on_the_wall(entry.disguise.solids(), minute, wall_view(guide, 24))
+    expect measure.has_picture(page, photo, 0, row * photo.height)
+  }
+
+  expect guide.rows?.map(row => (row.likeness, row.caught))
+    == [(1000, false), (699, true), (1000, true)]
+}
+
+test "a wall sheet cuts off no child, prop or shadow, and nobody goes through its wall" {
+  set_time_limit(120s)
+  (entry, action) = (each(samples.awkward()), each(Action.all))
+  cells = action.frames(entry, 9).map(scene => {
+    scene.solids().map(piece => piece.moved(story.facing(action), origin))
+  })
+
+  for minutes in [[0, 0], [179, 90]] {
+    suns = minutes.map(minute => sun.direction(minute))
+    view = wall.view_around(plate.lane_camera(128.0), cells.flat_map(cell => cell), suns)
+    for Solid { shape, .. } in cells.flat_map(cell => cell) {
+      for at in measure.outermost_points(shape) {
+        expect at.z > -2.2 and is_inside(at, view)
+        for toward_sun in suns {
+          reach = min(at.y / toward_sun.y, (at.z + 2.2) / toward_sun.z)
+          expect is_inside(at - toward_sun * reach, view)
+        }
+      }
+    }
+  }
+}
+
+fn is_inside(at: Vec, view: View) -> Bool {
+  spot = view.anchor + view.camera.project(at)
+  1.0 < spot.x < F64(view.width - 1) and 1.0 < spot.y < F64(view.height - 1)
+}
+
+test "every cell of a wall sheet has a bare border, with the wall's foot where the guide says" {
+  minutes = each([0, 0], [0, 179], [179, 179])
+  Sheet { picture: page, guide } =
+    wall_sheet(samples.found(2), each(Action.all), at_the_wall(minutes, 3, each(8, 50)))
+  (width, height) = (guide.cell_width, guide.cell_height)
+  some([left, right]) = guide.wall_foot else panic("a foot has two ends")
+  expect left.x == 0.0 and right.x == F64(width) and 1.0 < left.y < right.y < F64(height - 1)
+  for y in 0..page.height {
+    lit_wall = page.at(0, y / height * height)
+    expect lit_wall.blue > 230
+    for x in 0..page.width {
+      if 0 < x % width < width - 1 and 0 < y % height < height - 1 { continue }
+      below = F64(y % height) + 0.5 - left.mix(right, (F64(x % width) + 0.5) / F64(width)).y
+      if below < -0.6 { expect page.at(x, y) == lit_wall }
+      if below > 0.6 {
+        expect page.at(x, y) == Pixel { red: 238, green: 232, blue: 219 }
+      }
+    }
+  }
+}
+
+test "played by the guide, a wall sheet runs along the wall, and no planted foot slides" {
+  (entry, action) = (samples.found(1), each(Action.all.filter(kind => kind != :skid)))
+  guide = wall_sheet(entry, action, at_the_wall([0, 179], 12, 8)).guide
+  (camera, turn) = (wall_view(guide, 8).camera, story.facing(action))
+  some([left, right]) = guide.wall_foot else panic("a foot has two ends")
+  feet = action.frames(entry, 12).map(scene => scene.figures.flat_map(measure.heels_and_toes))
+  var checked = 0
+  for moves in guide.step_after_frame {
+    expect moves.size == 12
+    for frame, move in moves[..if guide.loops { 12 } else { 11 }] {
+      expect (move.y - move.x * (right.y - left.y) / right.x).abs() < 0.002
+      for foot in planted_after(entry, action, frame, 12) {
+        in_cell = camera.project(turn.apply(feet[(frame + 1) % 12][foot] - feet[frame][foot]))
+        expect (in_cell + move).length() < 0.001
+        checked += 1
+      }
+    }
+  }
+
+  expect checked > 0
+}

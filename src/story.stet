@@ -4,7 +4,7 @@ import vectors { vec2 }
 import ./action { Action }
 import ./camera { Frame, View }
 import ./contest { Entry }
-import ./geometry { about_y, vec }
+import ./geometry { Turn, about_y, vec }
 import ./picture { Picture, point }
 import ./plate { margin }
 import ./scenery
@@ -66,12 +66,16 @@ fn view_for(rows: [Row]) -> View {
   frame.view()
 }
 
+// Dancers face their audience.
+pub fn facing(action: Action) -> Turn {
+  about_y(if action is :dance { -1.25 } else { 0.0 })
+}
+
 // The house stands still, so here the children really cover the ground.
 fn staged(entry: Entry, action: Action) -> Row {
   distance = action.scene(entry, 1.0).travel
   start = if action.loops { -distance / 2.0 } else { -distance }
-  turn = about_y(if action is :dance { -1.25 } else { 0.0 })  // Dancers face their audience.
   action.frames(entry, frames).map(scene => {
-    scene.solids().map(piece => piece.moved(turn, vec(start + scene.travel, 0.0, 0.0)))
+    scene.solids().map(piece => piece.moved(facing(action), vec(start + scene.travel, 0.0, 0.0)))
   })
 }

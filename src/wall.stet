@@ -1,7 +1,13 @@
-// The minutes that a wall sheet shows, and what the parents made of a rival in each.
+// What's special to a wall sheet: its minutes, what the parents made of each, and its framing.
 import json { Json }
+import vectors { vec2 }
+import ./camera { Camera, Frame, View }
 import ./contest { Entry, clock, night_minutes }
+import ./geometry { Vec, vec }
 import ./mask { Likeness }
+import ./picture { Point, point }
+import ./scenery
+import ./solid { Solid }
 
 pub type Minute = Int where 0 <= it < night_minutes
 
@@ -62,4 +68,39 @@ pub fn Row.new(entry: Entry, minute: Minute) -> Row {
     likeness: entry.likenesses[minute],
     caught: minute >= entry.minutes_survived(),
   }
+}
+
+// Children travel this way.
+pub const along: Vec = vec(1.0, 0.0, 0.0)
+
+// Returns how many pixels below the origin the wall's foot is, `x` pixels to the right of it.
+fn foot_drop(camera: Camera, x: F64) -> F64 {
+  (start, slope) = (camera.project(vec(0.0, 0.0, -scenery.wall_distance)), camera.project(along))
+  start.y + (x - start.x) * slope.y / slope.x
+}
+
+// Returns where the wall's foot meets a picture's left and right sides.
+pub fn foot(view: View) -> List<Point> {
+  [0.0, F64(view.width)].map(
+    x => vec2(x, (view.anchor.y + foot_drop(view.camera, x - view.anchor.x)).round_to(3))
+  )
+}
+
+// Frames the solids, the whole of their shadows under each of the suns, and the wall's foot.
+pub fn view_around(camera: Camera, solids: [Solid], suns: [Vec]) -> View {
+  var frame = Frame { camera, low: point(0, 0), high: point(0, 0) }
+  frame.include_point(point(0, 0))
+  for Solid { shape, .. } in solids {
+    frame.include(shape)
+
+    // What falls short, on the ground, is between the shape and this.
+    for toward_sun in suns { frame.include_shadow(shape, toward_sun, scenery.wall) }
+  }
+
+  // Only the height grows, so the sides stay where they are.
+  for end in [frame.low.x, frame.high.x] {
+    frame.include_point(vec2(0.0, -foot_drop(camera, end * camera.scale) / camera.scale))
+  }
+
+  frame.view()
 }
