@@ -174,15 +174,17 @@ fn is_on_edge(draft: Picture, x: Int, y: Int) -> Bool {
   false
 }
 
+// Takes one sample in each pixel, if that finds everything, so that only the edges need more. It
+// doesn't at the endless wall, where a leg's shadow can lie level between two rows of samples.
+fn Studio.draft(self) -> Picture? {
+  if @samples_needed() > 1 or @backdrop is :ground_and_wall { return none }
+  develop(@view, (x, y) => @sample(point(x, y) + 0.5).pixel())
+}
+
 // `sun` is the direction toward the sun.
 pub fn photograph(solids: [Solid], sun: Vec, view: View, backdrop: Backdrop = :ground) -> Picture {
   studio = Studio(solids, sun, view, backdrop)
-  if studio.samples_needed() > 1 {
-    return develop(view, (x, y) => studio.smooth_sample(x, y).pixel())
-  }
-
-  // One sample in each pixel finds everything, so only the edges need more.
-  draft = develop(view, (x, y) => studio.sample(point(x, y) + 0.5).pixel())
+  draft = studio.draft() else return develop(view, (x, y) => studio.smooth_sample(x, y).pixel())
   develop(view, (x, y) => if is_on_edge(draft, x, y) {
     studio.smooth_sample(x, y).pixel()
   } else {

@@ -44,7 +44,9 @@ test "a ball covers the same area from every direction, near or far" {
 
 test "the endless wall looks like the house's, and stands where it does" {
   (solids, toward_sun) = (samples.found(1).disguise.solids(), sun.direction(each(0, 100)))
-  view = Camera(36.0, 14.0, 50.0).view(vectors.vec2(0.4, -0.5), point(4, 2))
+
+  // At this scale, both are sampled closely in every pixel.
+  view = Camera(36.0, 14.0, 45.0).view(vectors.vec2(0.4, -0.5), point(4, 2))
   endless = photograph(solids, toward_sun, view, :ground_and_wall)
   house = photograph(scenery.house() + solids, toward_sun, view)
   for y in 0..view.height {
@@ -65,6 +67,16 @@ test "it catches a shadow far beyond the house's ends and eaves" {
   expect photograph([], toward_sun, view, :ground_and_wall).at(0, 0) == color(0xfcf8ee).pixel()
   expect photograph([red.ball(center, 0.3)], toward_sun, view, :ground_and_wall).at(0, 0)
     == color(0x6a8dd4).pixel()
+}
+
+test "late at night, a thin shadow crosses the ground to the wall without a break" (scale: u8) {
+  (pole, toward_sun) = (red.peg(up * 0.03, up * 1.5, 0.027, 0.027), sun.direction(179))
+  view =
+    Camera(36.0, 14.0, F64(46 + scale % 83)).view(vectors.vec2(0.2, -0.1), vectors.vec2(2.0, 0.2))
+  photo = photograph([pole], toward_sun, view, :ground_and_wall)
+  for x in 0..photo.width {
+    expect any y in 0..photo.height { photo.at(x, y).red < 230 }
+  }
 }
 
 // Each piece of a prop has to show. It's held so high that its shadow is out of the picture.
