@@ -97,8 +97,8 @@ fn Studio.sunshine(self, at: Vec, normal: Vec) -> F64 {
   }
 }
 
-fn Studio.sample(self, pixel: Point) -> Color {
-  ray = @view.ray(pixel)
+// Returns what a ray meets first, and which solid that is, unless it's the backdrop.
+inline fn Studio.first_hit(self, ray: Ray) -> (Hit, Int?) {
   var nearest = @backdrop_hit(ray), seen: Int? = none
   for index in @sight.candidates(ray.from) {
     if @sight.solids[index].shape.entry(ray) is some(hit) and hit.distance < nearest.distance {
@@ -107,6 +107,12 @@ fn Studio.sample(self, pixel: Point) -> Color {
     }
   }
 
+  (nearest, seen)
+}
+
+fn Studio.sample(self, pixel: Point) -> Color {
+  ray = @view.ray(pixel)
+  (nearest, seen) = @first_hit(ray)
   (at, normal) = (ray.at(nearest.distance), nearest.normal)
   sunshine = @sunshine(at, normal)
   index = seen else return backdrop_color(sunshine, normal)
@@ -150,13 +156,17 @@ fn Studio.samples_needed(self) -> Int {
   (1.0 / (thinnest * @view.camera.scale)).ceil().to_int() else panic("a camera has a scale")
 }
 
-fn Studio.smooth_sample(self, x: Int, y: Int) -> Color {
-  across = max(@samples_needed(), 4)
-  var total = color(0)
-  for i in 0..across * across {
-    total = total + @sample(point(x, y) + (point(i % across, i / across) + 0.5) / F64(across))
-  }
+fn Studio.samples_across(self) -> Int { max(@samples_needed(), 4) }
 
+// Returns one of `across * across` points that are spread evenly over a pixel.
+fn sample_spot(x: Int, y: Int, i: Int, across: Int) -> Point {
+  point(x, y) + (point(i % across, i / across) + 0.5) / F64(across)
+}
+
+fn Studio.smooth_sample(self, x: Int, y: Int) -> Color {
+  across = @samples_across()
+  var total = color(0)
+  for i in 0..across * across { total = total + @sample(sample_spot(x, y, i, across)) }
   total / F64(across * across)
 }
 
@@ -198,5 +208,58 @@ fn develop(view: View, pixel_at: pure fn(Int, Int) -> Pixel) -> Picture {
     width,
     height,
     pixels: parallel.filled_by(width * height, i => pixel_at(i % width, i / width)),
+  }
+}
+
+// A photograph taken apart. `matte` is how much of each pixel the solids cover, `body` is their
+// color, and `shadow` is how much of the backdrop they shade, even where they also hide it.
+pub data Layers { matte: Picture, body: Picture, shadow: Picture }
+
+// What's at one point, or the average over a pixel. `body` is multiplied by `cover`.
+data Makeup { cover: F64 = 0.0, body: Color = color(0), shade: F64 = 0.0 }
+Makeup is vector
+
+fn Studio.makeup(self, pixel: Point) -> Makeup {
+  ray = @view.ray(pixel)
+  behind = @backdrop_hit(ray)
+  shade = if @sunshine(ray.at(behind.distance), behind.normal) > 0.0 { 0.0 } else { 1.0 }
+  if @first_hit(ray).1 is none { return Makeup { shade } }
+  Makeup { cover: 1.0, body: @sample(pixel), shade }
+}
+
+fn Studio.smooth_makeup(self, x: Int, y: Int) -> Makeup {
+  across = @samples_across()
+  var total = Makeup {}
+  for i in 0..across * across { total = total + @makeup(sample_spot(x, y, i, across)) }
+  total / F64(across * across)
+}
+
+// This looks at the very points that `photograph` does, so that the layers add up to its picture.
+fn Studio.pixel_makeup(self, x: Int, y: Int, draft: Picture?) -> Makeup {
+  if draft is some(rough) and not is_on_edge(rough, x, y) {
+    middle = @makeup(point(x, y) + 0.5)
+    if middle.cover == 0.0 { return middle }
+
+    // The draft can't show the edge of a shadow that's behind a body.
+    return Makeup { ..middle, shade: @smooth_makeup(x, y).shade }
+  }
+
+  @smooth_makeup(x, y)
+}
+
+fn gray(level: F64) -> Pixel { (color(0xffffff) * level).pixel() }
+
+fn Makeup.body_pixel(self) -> Pixel {
+  if @cover > 0.0 { (@body / @cover).pixel() } else { gray(0.0) }
+}
+
+pub fn layers(solids: [Solid], sun: Vec, view: View, backdrop: Backdrop) -> Layers {
+  (studio, width, height) = (Studio(solids, sun, view, backdrop), view.width, view.height)
+  draft = studio.draft()
+  pixels = parallel.filled_by(width * height, i => studio.pixel_makeup(i % width, i / width, draft))
+  Layers {
+    matte: develop(view, (x, y) => gray(pixels[y * width + x].cover)),
+    body: develop(view, (x, y) => pixels[y * width + x].body_pixel()),
+    shadow: develop(view, (x, y) => gray(pixels[y * width + x].shade)),
   }
 }

@@ -88,6 +88,8 @@ fn check_visible(held: Prop, grip: Grip, x: F64, scale: Int) {
     close_up = View { ..view, width: 5, height: 5, anchor: view.anchor - at + 2.0 }
     photo = photograph(solids, sun.direction(sun.bedtime), close_up)
     expect photo.pixels.any(pixel => pixel != (board * sunlight).pixel())
+    matte = layers(solids, sun.direction(sun.bedtime), close_up, :ground).matte
+    expect matte.pixels.any(pixel => pixel.red > 0)
   }
 }
 
@@ -180,4 +182,60 @@ fn Studio.is_shaded(self, spot: Vec) -> Bool? {
 
   seen = @sample(@view.anchor + @view.camera.project(spot))
   seen.blue > seen.red + 0.2
+}
+
+// A slow model of the two gray layers, which tries every solid at 64 points in a pixel.
+fn cover_and_shade(
+  solids: [Solid],
+  toward_sun: Vec,
+  view: View,
+  backdrop: Backdrop,
+  corner: Point,
+) -> (F64, F64) {
+  var covered = 0, shaded = 0
+  for i in 0..64 {
+    ray = view.ray(corner + (point(i % 8, i / 8) + 0.5) / 8.0)
+    var spot = ray.at(-ray.from.y / ray.direction.y)
+    if backdrop is :ground_and_wall and spot.z < -2.2 {
+      spot = ray.at((-2.2 - ray.from.z) / ray.direction.z)
+    }
+
+    sunbeam = Ray { from: spot, direction: toward_sun }
+    covered += Int(solids.any(piece => piece.shape.entry(ray) is not none))
+    shaded += Int(solids.any(piece => piece.shape.entry(sunbeam) is not none))
+  }
+
+  (F64(covered) / 64.0, F64(shaded) / 64.0)
+}
+
+test "the matte and the shadow are smooth, and the shadow goes on behind a body" {
+  (backdrop, minute) = each((Backdrop.ground, 200), (Backdrop.ground_and_wall, 0))
+  (solids, toward_sun) = ([red.ball(vec(0.0, 0.6, -1.5), 0.6)], sun.direction(minute))
+  view = Camera(10.0, 24.0, each(8.0, 50.0)).view(point(-1, 0), point(2, 2))
+  Layers { matte, shadow: shade, .. } = layers(solids, toward_sun, view, backdrop)
+  var hidden_edges = 0
+  for y in 0..view.height {
+    for x in 0..view.width {
+      (covered, shaded) = cover_and_shade(solids, toward_sun, view, backdrop, point(x, y))
+
+      // An edge can be misplaced by half of the gap between samples, here and in the model.
+      expect (F64(matte.at(x, y).red) / 255.0 - covered).abs() < 1.0 / 8.0 + 1.0 / 16.0
+      expect (F64(shade.at(x, y).red) / 255.0 - shaded).abs() < 1.0 / 8.0 + 1.0 / 16.0
+      hidden_edges += Int(covered == 1.0 and 0.25 < shaded < 0.75)
+    }
+  }
+
+  expect hidden_edges > 0  // Otherwise this scene would show nothing about them.
+}
+
+test "a body has its own color right up to its edge, and is black beyond it" {
+  (solids, backdrop) = ([red.ball(vec(0.0, 0.6, -1.5), 0.6)], each(Backdrop.all))
+  view = Camera(10.0, 24.0, each(8.0, 50.0)).view(point(-1, 0), point(2, 2))
+  Layers { matte, body: colors, .. } = layers(solids, sun.direction(100), view, backdrop)
+  expect matte.pixels.any(pixel => 0 < pixel.red < 100)
+  for i, pixel in colors.pixels {
+    // Even the underside of the ball has this much light.
+    expect if matte.pixels[i].red == 0 { pixel.red == 0 } else { pixel.red >= 137 }
+    expect pixel.green == 0 and pixel.blue == 0
+  }
 }
