@@ -40,6 +40,7 @@ data Options {
   directions: DirectionCount = 4,  // rows in a sprite sheet
   scale: Scale = 64,               // a sprite's pixels to a meter
   wall: WallTimes,                 // a row for the wall sheets: 00:00 to 02:59, or caught
+  layers: Bool,                    // also save each sprite sheet's matte, body and shadow
 } where silhouette.size <= gang, "each --silhouette needs a rival, so raise --gang"
 
 type WallTimes = List<wall.Time> where it.size <= 8, "can be given at most 8 times"
@@ -116,6 +117,7 @@ fn save_guides(folder: Path, guides: List<sprites.Guide>, inputs: [cli.File]) {
 
 fn save_sheet(folder: Path, sheet: Sheet, inputs: [cli.File]) -> sprites.Guide {
   save(folder, sheet.guide.file, sheet.picture.to_ppm(), inputs)
+  for (name, layer) in sheet.layers { save(folder, name, layer.to_ppm(), inputs) }
   sheet.guide
 }
 
@@ -145,6 +147,7 @@ fn make_everything(options: Options, things: [Thing]) {
     directions: options.directions,
     scale: options.scale,
     wall_times: options.wall,
+    has_layers: options.layers,
   }
 
   check_files(folder, rivals, layout, inputs)

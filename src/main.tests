@@ -67,6 +67,10 @@ test "the rivals attempt a silhouette that's supplied" with scenarios {
   })
 }
 
+fn files_of(guide: sprites.Guide) -> List<Text> {
+  [guide.file] + [guide.matte, guide.body, guide.shadow].filter_map(name => name)
+}
+
 // The saved guide has to describe the saved sheets.
 fn check_guides(read_saved: fn(Str) -> List<u8>?) {
   saved = read_saved("sheets.json") else panic("there's no guide")
@@ -75,7 +79,10 @@ fn check_guides(read_saved: fn(Str) -> List<u8>?) {
   for guide in guides {
     rows = guide.rows?.size else guide.directions
     header = "P6\n{guide.frames * guide.cell_width} {rows * guide.cell_height}\n"
-    expect read_saved(guide.file) is some(sheet) and sheet.starts_with(header)
+    for file in files_of(guide) {
+      expect read_saved(file) is some(sheet) and sheet.starts_with(header)
+    }
+
     expect guide.step_after_frame.map(row => row.size) == List.filled(rows, guide.frames)
   }
 }
@@ -140,7 +147,9 @@ test "a refused run leaves an earlier run's results alone" with scenarios {
 test "of two silhouettes in the way, the one that would be saved first is named" with scenarios {
   files: List<Text> = [
     "results.ppm", "village.ppm", "sunna.ppm", "sprites/sheets.json", "sprites/sunna-sprint.ppm",
-    "sprites/sunna-sprint-wall.ppm", "sprites/sunna-yawn.ppm", "sprites/sunna-yawn-wall.ppm",
+    "sprites/sunna-sprint-matte.ppm", "sprites/sunna-sprint-body.ppm",
+    "sprites/sunna-sprint-shadow.ppm", "sprites/sunna-sprint-wall.ppm",
+    "sprites/sunna-sprint-wall-shadow.ppm", "sprites/sunna-yawn.ppm", "sprites/sunna-yawn-wall.ppm",
     "sprites/sunna-dance.ppm",
   ]
   with_tool(() => {
@@ -148,7 +157,7 @@ test "of two silhouettes in the way, the one that would be saved first is named"
     for i, later in files {
       for first in files[..i] {
         for (a, b) in [(first, later), (later, first)] {
-          expect run_command("k --wall caught --silhouette k/{a} --silhouette k/{b}")
+          expect run_command("k --wall caught --layers --silhouette k/{a} --silhouette k/{b}")
             == refused(first.trim_prefix("sprites/"))
         }
       }
@@ -178,6 +187,36 @@ test "each wall sheet follows its grid in the guide, and only it has a foot and 
     == Action.all.flat_map(action => ["{name}-{action.name}.ppm", "{name}-{action.name}-wall.ppm"])
   expect saved.count(`"wall_foot"`) == 7 and saved.count(`"rows"`) == 7
   expect saved.count(`"time": "02:59"`) == 7 and saved.count(`"caught": false`) == 3 * 7
+}
+
+test "each sheet is saved and then its layers, and the check goes through just those files in order"
+    with Fs, Disk, FileInfo, FileControl = FakeDisk.new() {
+  (entry, has_layers, has_wall) = (samples.found(0), each(false, true), each(false, true))
+  layout = Layout {
+    frames: 3,
+    directions: 1,
+    scale: 8,
+    wall_times: if has_wall { [:caught] } else { [] },
+    has_layers,
+  }
+
+  endings = [
+    "", "-matte", "-body", "-shadow", "-wall", "-wall-matte", "-wall-body", "-wall-shadow",
+  ].filter(
+    ending => (has_wall or not ending.contains("wall")) and (has_layers or ending is "" | "-wall")
+  )
+  name = entry.rival.child.name.lower_ascii()
+  expected =
+    Action.all.flat_map(action => endings.map(ending => "{name}-{action.name}{ending}.ppm"))
+  expect Action.all.flat_map(action => sprites.file_names(entry.rival, action, layout)) == expected
+
+  save_sprites("sprites", [entry], layout, [])
+  expect Fs.files.keys().filter(file => file.ends_with(".ppm"))
+    == expected.map(file => "sprites/{file}")
+  check_guides(file => Fs.files.get("sprites/{file}"))
+  saved = Fs.files["sprites/sheets.json"].utf8_lossy()
+  expect json.decode<List<sprites.Guide>>(saved).flat_map(files_of) == expected
+  expect not saved.contains("null") and saved.contains(`"matte"`) == has_layers
 }
 
 fn save_small_sprites(frames: FrameCount) {

@@ -215,6 +215,17 @@ fn develop(view: View, pixel_at: pure fn(Int, Int) -> Pixel) -> Picture {
 // color, and `shadow` is how much of the backdrop they shade, even where they also hide it.
 pub data Layers { matte: Picture, body: Picture, shadow: Picture }
 
+pub fn Layers.new(width: Size, height: Size) -> Layers {
+  blank = Picture(width, height, color(0))
+  Layers { matte: blank, body: blank, shadow: blank }
+}
+
+pub fn Layers.paste(edit self, other: Layers, left: Size, top: Size) {
+  @matte.paste(other.matte, left, top)
+  @body.paste(other.body, left, top)
+  @shadow.paste(other.shadow, left, top)
+}
+
 // What's at one point, or the average over a pixel. `body` is multiplied by `cover`.
 data Makeup { cover: F64 = 0.0, body: Color = color(0), shade: F64 = 0.0 }
 Makeup is vector

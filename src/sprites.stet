@@ -10,7 +10,7 @@ import ./geometry { Turn, Vec, about_y, origin }
 import ./motion { Scene }
 import ./picture { Picture, Point }
 import ./plate
-import ./render { Backdrop }
+import ./render { Backdrop, Layers }
 import ./solid { Solid }
 import ./story
 import ./sun
@@ -26,6 +26,7 @@ pub data Layout {
   directions: DirectionCount,
   scale: Scale,
   wall_times: List<wall.Time> = [],
+  has_layers: Bool = false,
 }
 
 // What a game needs to know to play a sheet. Distances are in pixels, to the right and down.
@@ -41,11 +42,15 @@ pub data Guide {
   step_after_frame: List<List<Point>>,  // For each row, the moves that keep the feet from sliding.
   wall_foot: List<Point>? = none,
   rows: List<wall.Row>? = none,
+  matte: Text? = none,
+  body: Text? = none,
+  shadow: Text? = none,
 }
 
 pub Guide is Json
 
-pub data Sheet { picture: Picture, guide: Guide }
+// `layers` has each one's file name and picture, in the order that they're saved in.
+pub data Sheet { picture: Picture, guide: Guide, layers: List<(Text, Picture)> = [] }
 
 // From here the sun is over our left shoulder, and shadows fall up and to the right.
 const camera_yaw = 128.0
@@ -59,15 +64,22 @@ fn turned(scene: Scene, row: Int, directions: DirectionCount) -> List<Solid> {
   scene.solids().map(piece => piece.moved(facing(row, directions), origin))
 }
 
-fn file_name(rival: Rival, action: Action, backdrop: Backdrop) -> Text {
+// Returns the names of a sheet, its matte, its body and its shadow.
+fn names_of(rival: Rival, action: Action, backdrop: Backdrop) -> [Text; 4] {
   place = if backdrop is :ground { "" } else { "-wall" }
-  "{rival.child.name.lower_ascii()}-{action.name}{place}.ppm"
+  stem = "{rival.child.name.lower_ascii()}-{action.name}{place}"
+  ["{stem}.ppm", "{stem}-matte.ppm", "{stem}-body.ppm", "{stem}-shadow.ppm"]
 }
 
 // Returns the pictures of one action, in the order that they're saved in.
 pub fn file_names(rival: Rival, action: Action, layout: Layout) -> List<Text> {
-  var names: List<Text> = [file_name(rival, action, :ground)]
-  if not layout.wall_times.is_empty() { names.push(file_name(rival, action, :ground_and_wall)) }
+  count = if layout.has_layers { 4 } else { 1 }
+  var names = List<Text>()
+  names.extend(names_of(rival, action, :ground)[..count])
+  if not layout.wall_times.is_empty() {
+    names.extend(names_of(rival, action, :ground_and_wall)[..count])
+  }
+
   names
 }
 
@@ -85,7 +97,7 @@ pub fn sheet(entry: Entry, action: Action, layout: Layout) -> Sheet {
 
   solids = strips.flat_map(strip => strip.cells.flat_map(cell => cell))
   view = Camera(camera_yaw, 24.0, F64(scale)).view_around(solids, toward_sun)
-  assembled(entry, action, scenes, strips, view, :ground)
+  assembled(entry, action, scenes, strips, view, :ground, layout.has_layers)
 }
 
 pub fn wall_sheet(entry: Entry, action: Action, layout: Layout) -> Sheet {
@@ -99,7 +111,7 @@ pub fn wall_sheet(entry: Entry, action: Action, layout: Layout) -> Sheet {
   strips = suns.map(toward_sun => Strip { cells, toward_sun, forward: wall.along })
   view = wall.view_around(plate.lane_camera(F64(layout.scale)), cells.flat_map(cell => cell), suns)
 
-  var made = assembled(entry, action, scenes, strips, view, :ground_and_wall)
+  var made = assembled(entry, action, scenes, strips, view, :ground_and_wall, layout.has_layers)
   made.guide.directions = 1
   made.guide.wall_foot = wall.foot(view)
   made.guide.rows = minutes.map(minute => wall.Row(entry, minute))
@@ -113,18 +125,24 @@ fn assembled(
   strips: [Strip],
   view: View,
   backdrop: Backdrop,
+  has_layers: Bool,
 ) -> Sheet {
   var page = Picture(scenes.size * view.width, strips.size * view.height, picture.color(0))
+  var layers: Layers? = if has_layers { Layers(page.width, page.height) } else { none }
   for row, strip in strips {
     for column, cell in strip.cells {
       (left, top) = (column * view.width, row * view.height)
       page.paste(render.photograph(cell, strip.toward_sun, view, backdrop), left, top)
+      if edit layers is some(pages) {
+        pages.paste(render.layers(cell, strip.toward_sun, view, backdrop), left, top)
+      }
     }
   }
 
   travels = scenes.map(scene => scene.travel) + [action.scene(entry, 1.0).travel]
+  [file, matte, body, shadow] = names_of(entry.rival, action, backdrop)
   guide = Guide {
-    file: file_name(entry.rival, action, backdrop),
+    file,
     loops: action.loops,
     milliseconds: action.milliseconds,
     frames: scenes.size,
@@ -135,7 +153,12 @@ fn assembled(
     step_after_frame: strips.map(strip => steps(travels, view.camera.project(strip.forward))),
   }
 
-  Sheet { picture: page, guide }
+  pages = take layers else return Sheet { picture: page, guide }
+  Sheet {
+    picture: page,
+    guide: Guide { ..guide, matte, body, shadow },
+    layers: [(matte, pages.matte), (body, pages.body), (shadow, pages.shadow)],
+  }
 }
 
 fn steps(travels: [F64], one_meter: Point) -> List<Point> {

@@ -1,15 +1,16 @@
 import vectors
+import ./gang
 import ./geometry { Vec, up, vec }
 import ./measure
 import ./picture { Pixel, point }
 import ./samples
 
 test "nothing is cut off at a cell's edge, and no cell is empty" {
-  Sheet { picture: page, guide } = sheet(samples.entry(each(0, 1, 2)), each(Action.all), Layout {
-    frames: 3,
-    directions: 3,
-    scale: 12,
-  })
+  Sheet { picture: page, guide, .. } = sheet(
+    samples.entry(each(0, 1, 2)),
+    each(Action.all),
+    Layout { frames: 3, directions: 3, scale: 12 },
+  )
 
   (width, height) = (guide.cell_width, guide.cell_height)
   expect page.width == 3 * width and page.height == 3 * height
@@ -27,7 +28,7 @@ test "nothing is cut off at a cell's edge, and no cell is empty" {
 
 test "a game that follows the guide keeps a planted foot on the same pixel" {
   entry = samples.entry(0)
-  Sheet { picture: page, guide } =
+  Sheet { picture: page, guide, .. } =
     sheet(entry, :sprint, Layout { frames: 8, directions: 4, scale: 40 })
   for row in 0..4 {
     var moved = picture.point(0, 0), places = List<Point>()
@@ -97,7 +98,7 @@ fn is_ground(pixel: Pixel) -> Bool {
 
 test "each cell shows its own frame, as wide and as tall as it is from that direction" {
   (entry, action) = (samples.found(each(1, 2)), each(Action.all))
-  Sheet { picture: page, guide } =
+  Sheet { picture: page, guide, .. } =
     sheet(entry, action, Layout { frames: 3, directions: 5, scale: 24 })
   for row in 0..5 {
     for frame, scene in action.frames(entry, 3) {
@@ -192,7 +193,7 @@ fn on_the_wall(solids: [Solid], minute: Int, view: View) -> Picture {
 
 test "a wall sheet has a row for each time, in order and with repeats, and a column for each frame" {
   (entry, action, minutes) = (samples.found(1), each(Action.all), [120, 0, 120, 179])
-  Sheet { picture: page, guide } = wall_sheet(entry, action, at_the_wall(minutes, 3, 8))
+  Sheet { picture: page, guide, .. } = wall_sheet(entry, action, at_the_wall(minutes, 3, 8))
   expect page.width == 3 * guide.cell_width and page.height == 4 * guide.cell_height
   expect guide.frames == 3 and guide.directions == 1 and guide.step_after_frame.size == 4
   expect guide.rows?.map(row => row.time) == ["02:00", "00:00", "02:00", "02:59"]
@@ -211,7 +212,7 @@ test "in each row, the wobble begins with the very disguise that's judged, under
   var entry = samples.found(each(0..samples.found_count))
   entry.likenesses[77] = 699
   layout = Layout { frames: 3, directions: 1, scale: 24, wall_times: [:at(0), :caught, :at(179)] }
-  Sheet { picture: page, guide } = wall_sheet(entry, :wobble, layout)
+  Sheet { picture: page, guide, .. } = wall_sheet(entry, :wobble, layout)
   for row, minute in [0, 77, 179] {
     photo = on_the_wall(entry.disguise.solids(), minute, wall_view(guide, 24))
     expect measure.has_picture(page, photo, 0, row * photo.height)
@@ -250,7 +251,7 @@ fn is_inside(at: Vec, view: View) -> Bool {
 
 test "every cell of a wall sheet has a bare border, with the wall's foot where the guide says" {
   minutes = each([0, 0], [0, 179], [179, 179])
-  Sheet { picture: page, guide } =
+  Sheet { picture: page, guide, .. } =
     wall_sheet(samples.found(2), each(Action.all), at_the_wall(minutes, 3, each(8, 50)))
   (width, height) = (guide.cell_width, guide.cell_height)
   some([left, right]) = guide.wall_foot else panic("a foot has two ends")
@@ -289,4 +290,115 @@ test "played by the guide, a wall sheet runs along the wall, and no planted foot
   }
 
   expect checked > 0
+}
+
+fn sheet_at(backdrop: Backdrop, entry: Entry, action: Action, layout: Layout) -> Sheet {
+  if backdrop is :ground { sheet(entry, action, layout) } else { wall_sheet(entry, action, layout) }
+}
+
+test "layers change nothing of their sheet, and only add their names to its guide" {
+  (entry, backdrop) = (samples.found(1), each(Backdrop.all))
+  layout = Layout { frames: 3, directions: 2, scale: each(8, 50), wall_times: [:at(30)] }
+  plain = sheet_at(backdrop, entry, :skid, layout)
+  layered = sheet_at(backdrop, entry, :skid, Layout { ..layout, has_layers: true })
+  expect plain.layers.is_empty() and layered.picture == plain.picture
+
+  stem = plain.guide.file.trim_suffix(".ppm")
+  [matte, body, shadow] = ["{stem}-matte.ppm", "{stem}-body.ppm", "{stem}-shadow.ppm"]
+  expect layered.guide == Guide { ..plain.guide, matte, body, shadow }
+  expect layered.layers.map(layer => layer.0) == [matte, body, shadow]
+  for (_, layer) in layered.layers {
+    expect layer.width == plain.picture.width and layer.height == plain.picture.height
+  }
+}
+
+fn levels(pixel: Pixel) -> Vec { vec(F64(pixel.red), F64(pixel.green), F64(pixel.blue)) }
+
+// Lays the layers over the bare ground and wall, just as README.md says to. Returns how many pixels
+// were on the edge of a body, and how many on a shadow's.
+fn check_layers(made: Sheet) -> (Int, Int) {
+  Sheet { picture: page, guide, layers } = made
+  [(_, matte), (_, body), (_, shadow)] = layers else panic("there are three layers")
+  var body_edges = 0, shadow_edges = 0
+  for y in 0..page.height {
+    lit_wall = levels(page.at(0, y - y % guide.cell_height))
+    for x in 0..page.width {
+      (cover, shade) = (matte.at(x, y), shadow.at(x, y))
+      expect cover.red == cover.green == cover.blue and shade.red == shade.green == shade.blue
+      if cover.red == 0 { expect body.at(x, y) == cover }
+
+      wall_share = share_of_wall(guide, x % guide.cell_width, y % guide.cell_height)
+      edges = [0 < cover.red < 255, 0 < shade.red < 255, 0.0 < wall_share < 1.0]
+      if edges.count(is_edge => is_edge) > 1 { continue }
+      lit = vec(238.0, 232.0, 219.0).mix(lit_wall, wall_share)
+      shaded = vec(117.0, 144.0, 197.0).mix(vec(106.0, 141.0, 212.0), wall_share)
+      laid =
+        lit.mix(shaded, F64(shade.red) / 255.0).mix(levels(body.at(x, y)), F64(cover.red) / 255.0)
+      miss = (laid - levels(page.at(x, y))).abs()
+      expect max(miss.x, max(miss.y, miss.z)) <= 3.0
+      body_edges += Int(edges[0])
+      shadow_edges += Int(edges[1])
+    }
+  }
+
+  (body_edges, shadow_edges)
+}
+
+fn share_of_wall(guide: Guide, x: Int, y: Int) -> F64 {
+  some([left, right]) = guide.wall_foot else return 0.0
+  var share = 0.0
+  for i in 0..=8 {
+    foot = left.mix(right, (F64(x) + F64(i) / 8.0) / right.x)
+    share += (foot.y - F64(y)).clamp(0.0, 1.0)
+  }
+
+  share / 9.0
+}
+
+test "the shadow and then the body, laid over the bare ground and wall, give the sheet again" {
+  set_time_limit(120s)
+  number = each(0..samples.found_count)
+  (action, scale) = (Action.all[number % 7], [8, 46, 20, 64][number % 4])
+  layout = Layout {
+    frames: 3,
+    directions: 2,
+    scale,
+    wall_times: [:at(0), :at(179)],
+    has_layers: true,
+  }
+
+  (body_edges, shadow_edges) =
+    check_layers(sheet_at(each(Backdrop.all), samples.found(number), action, layout))
+  expect body_edges > 20 and shadow_edges > 20
+}
+
+// A grid is only sampled closely where its colors differ, so a body that was as pale as the ground,
+// or as blue as its shadow, would have a jagged matte.
+test "every color of paint, prop and sawdust stands out enough to have a smooth matte" {
+  set_time_limit(120s)
+  number = each(0..12)
+  var entry = samples.found(number)
+  entry.disguise.star.looks.paint = gang.gather(1, 12)[number].child.looks.paint
+  (solids, toward_sun) =
+    (turned(Action.skid.scene(entry, 0.4), number, 12), sun.direction(sun.bedtime))
+  view = Camera(camera_yaw, 24.0, 64.0).view_around(solids, toward_sun)
+  matte = render.layers(solids, toward_sun, view, :ground).matte
+  for y in 1..view.height {
+    for x in 1..view.width {
+      for (other_x, other_y) in [(x - 1, y), (x, y - 1)] {
+        if (Int(matte.at(x, y).red) - matte.at(other_x, other_y).red).abs() < 255 { continue }
+
+        // An edge may really fall between two pixels.
+        for (at_x, at_y) in [(x, y), (other_x, other_y)] {
+          covered = cover_of(solids, view, at_x, at_y)
+          expect (F64(matte.at(at_x, at_y).red) / 255.0 - covered).abs() < 0.01
+        }
+      }
+    }
+  }
+}
+
+fn cover_of(solids: [Solid], view: View, x: Int, y: Int) -> F64 {
+  rays = List.filled_by(16, i => view.ray(point(x, y) + (point(i % 4, i / 4) + 0.5) / 4.0))
+  F64(rays.count(ray => solids.any(piece => piece.shape.entry(ray) is not none))) / 16.0
 }
