@@ -184,18 +184,36 @@ fn is_on_edge(draft: Picture, x: Int, y: Int) -> Bool {
   false
 }
 
-// Takes one sample in each pixel, if that finds everything, so that only the edges need more. It
-// doesn't at the endless wall, where a leg's shadow can lie level between two rows of samples.
+// Takes one sample in each pixel, if that finds every solid, so that only the edges need more.
 fn Studio.draft(self) -> Picture? {
-  if @samples_needed() > 1 or @backdrop is :ground_and_wall { return none }
+  if @samples_needed() > 1 { return none }
   develop(@view, (x, y) => @sample(point(x, y) + 0.5).pixel())
+}
+
+// Returns 1 if the backdrop is in shadow at this point, even behind a solid, and otherwise 0.
+fn Studio.shade(self, pixel: Point) -> F64 {
+  ray = @view.ray(pixel)
+  behind = @backdrop_hit(ray)
+  if @sunshine(ray.at(behind.distance), behind.normal) > 0.0 { 0.0 } else { 1.0 }
+}
+
+// Late at night, a leg's shadow runs level across the ground to the wall, and is so thin that it
+// can lie between two rows of a draft.
+fn Studio.has_streak(self, x: Int, y: Int) -> Bool {
+  middle = point(x, y) + 0.5
+  if @backdrop is :ground or @backdrop_hit(@view.ray(middle)).normal != up { return false }
+  0.0 < [-0.375, -0.125, 0.125, 0.375].sum(down => @shade(middle + vectors.vec2(0.0, down))) < 4.0
+}
+
+fn Studio.needs_close_look(self, draft: Picture, x: Int, y: Int) -> Bool {
+  is_on_edge(draft, x, y) or @has_streak(x, y)
 }
 
 // `sun` is the direction toward the sun.
 pub fn photograph(solids: [Solid], sun: Vec, view: View, backdrop: Backdrop = :ground) -> Picture {
   studio = Studio(solids, sun, view, backdrop)
   draft = studio.draft() else return develop(view, (x, y) => studio.smooth_sample(x, y).pixel())
-  develop(view, (x, y) => if is_on_edge(draft, x, y) {
+  develop(view, (x, y) => if studio.needs_close_look(draft, x, y) {
     studio.smooth_sample(x, y).pixel()
   } else {
     draft.at(x, y)
@@ -231,10 +249,8 @@ data Makeup { cover: F64 = 0.0, body: Color = color(0), shade: F64 = 0.0 }
 Makeup is vector
 
 fn Studio.makeup(self, pixel: Point) -> Makeup {
-  ray = @view.ray(pixel)
-  behind = @backdrop_hit(ray)
-  shade = if @sunshine(ray.at(behind.distance), behind.normal) > 0.0 { 0.0 } else { 1.0 }
-  if @first_hit(ray).1 is none { return Makeup { shade } }
+  shade = @shade(pixel)
+  if @first_hit(@view.ray(pixel)).1 is none { return Makeup { shade } }
   Makeup { cover: 1.0, body: @sample(pixel), shade }
 }
 
@@ -247,7 +263,7 @@ fn Studio.smooth_makeup(self, x: Int, y: Int) -> Makeup {
 
 // This looks at the very points that `photograph` does, so that the layers add up to its picture.
 fn Studio.pixel_makeup(self, x: Int, y: Int, draft: Picture?) -> Makeup {
-  if draft is some(rough) and not is_on_edge(rough, x, y) {
+  if draft is some(rough) and not @needs_close_look(rough, x, y) {
     middle = @makeup(point(x, y) + 0.5)
     if middle.cover == 0.0 { return middle }
 
