@@ -5,6 +5,7 @@ A sprite maker for children who dodge bedtime under the midnight sun. From a see
     stet build
     tmp/main night
     tmp/main cats --seed 5 --gang 3 --silhouette silhouettes/cat.txt --directions 8
+    tmp/main night --gang 1 --wall 00:00 --wall caught --layers
 
 The first run takes about 40 seconds on four cores, and writes about 250 MB. It prints the ranking:
 
@@ -20,7 +21,9 @@ The first run takes about 40 seconds on four cores, and writes about 250 MB. It 
 | `village.ppm` | the whole gang at midnight |
 | `NAME.ppm` | one rival at the wall: sprinting, skidding, snapping into the pose, wobbling, yawning, being carried to bed and dancing |
 | `sprites/NAME-ACTION.ppm` | one of those actions as a bare grid on a flat color. Columns are frames, and rows are directions, clockwise from facing right |
-| `sprites/sheets.json` | each grid's cell size, ground anchor and duration, and how far to move the sprite after each frame so that its feet don't slide |
+| `sprites/NAME-ACTION-wall.ppm` | with `--wall`, that action at a blank wall, where the disguise shows. Columns are frames, and rows are times |
+| `sprites/…-matte.ppm`, `-body.ppm` and `-shadow.ppm` | with `--layers`, each grid and wall sheet taken apart, for a background of your own |
+| `sprites/sheets.json` | each sprite sheet's cell size, ground anchor and duration, and how far to move the sprite after each frame so that its feet don't slide |
 
 `--help` lists the other options: `--effort`, `--frames` and `--scale`.
 
@@ -30,11 +33,37 @@ Specks are ignored. A patch is a group of dark marks or pixels that are joined b
 
 It exits with 1 for a silhouette that it can't use, 2 for a wrong option and 3 if it can't save, or if a sheet would replace one of your silhouettes. That refusal comes before the search, and changes nothing on the disk.
 
+## Sprites for a game
+**`--wall TIME`** adds a row to the wall sheets, lit by that minute's sun. TIME is HH:MM, from 00:00 to 02:59, or `caught`, which is the minute when that rival is caught, or 02:59 if they never are. Give it up to eight times. The wall is endless, and the camera is the story sheet's, so `--directions` doesn't apply. In each row, the wobble's first frame has the shadow that the parents judged.
+
+A wall sheet's entry in the guide follows its grid's. It has `directions` 1, steps along the wall for each row, and two more fields:
+- `wall_foot` has the two points where the wall's foot meets a cell's left and right sides. Like the anchor, they're in pixels from the cell's top left corner.
+- `rows` has each row's `time`, its `likeness` from 0 to 1000, and `caught`, which stays true from the minute of capture on.
+
+**`--layers`** saves three more pictures for each grid and wall sheet, with the same cells. Its entry in the guide names them:
+- `matte` is how much of each pixel the people and props cover, from black for none to white for all. The skid's sawdust counts as a prop.
+- `body` is their color, with no ground or wall in it. It isn't multiplied by the matte, but it's black where the matte is.
+- `shadow` is how much of the ground or wall is in shadow, white for all. It goes on behind the bodies, so you can show it alone.
+
+Lay the shadow over your background, and then the body. For each of red, green and blue, on the values as they're saved:
+
+    behind = lit + (shaded - lit) * shadow / 255
+    pixel  = behind + (body - behind) * matte / 255
+
+| Background | `lit` | `shaded` |
+|-|-|-|
+| The ground, in grids and wall sheets | 238, 232, 219 | 117, 144, 197 |
+| The wall, above `wall_foot` | the row's top left pixel, which dims from 255, 250, 240 at midnight | 106, 141, 212 |
+| Your own, such as grass | its pixel | its pixel times 0.49, 0.62 and 0.90, for the same blue light |
+
+With the first two, you get the sheet again to within 3 levels, except in pixels where two edges meet. Layers take up three times as much room as their sheets, and about twice as long to make.
+
 ## How sure it is
 **Proved:**
 - The contest gives every rival one place, with the thing that was their turn, and a pose for their own body and their friend's.
 - Each minute's likeness, from 00:00 to 02:59, is the score of that rival's disguise in that minute. Casting the shadow that's scored is only tested.
 - A disguise survives exactly until the first minute under 70%, and a better likeness never gets a child caught sooner.
+- `--wall caught` means the first minute under 70%, or 02:59 if there's none. What the guide says of a minute has that minute's likeness, and says caught just when it or an earlier one was under 70%. Reading a TIME, and matching those minutes to a sheet's rows, are only tested.
 - Nobody ranks below a rival who was caught sooner, and a tie goes to the better likeness. The results sheet and the printed ranking can only be given a list in that order. What they make of it is only tested.
 - A shadow that's nowhere on its thing scores 0, and one scores 100% just when it's exact. The scores in between are only tested.
 - The program never reads the clock, or any random number that doesn't come from the seed.
@@ -45,8 +74,10 @@ It exits with 1 for a silhouette that it can't use, 2 for a wrong option and 3 i
 **Checked as it runs:** a pose is kept only if it's balanced and above the ground, with none of the solids that are drawn more than a centimeter inside another. It's proved that every rival's disguise, and every pose of a wobble or a yawn, has passed that check. Putting those poses into frames is only tested. So is the check itself, against a slow measurement of the solids. It lets a part overlap the one that it hangs from, such as a thigh and the trunk, or a prop and the forearm that holds it.
 
 **Only tested,** mostly on 16 disguises that the search really found (in poses/) and on random ones:
-- Shadows fall just where the solids block the sun, and the judged shadow is the drawn one, cell for cell, on the wall and on the ground.
-- Every drawn piece keeps its size and its place on the body, through each action and from each direction. No prop vanishes at a small `--scale`.
+- Shadows fall just where the solids block the sun, and the judged shadow is the drawn one, cell for cell, on the wall and on the ground. That goes for the wobble's first frame in each row of a wall sheet too.
+- The layers add up to their sheet. The matte and the shadow agree with a slow model, and no ground or wall gets into the body.
+- `--wall` and `--layers` change neither the ranking nor any other picture.
+- Every drawn piece keeps its size and its place on the body, through each action and from each direction. No prop vanishes at a small `--scale`, from a sheet or its matte.
 - Every action moves, at each number of frames from 3 to 24.
 - Loops join, and planted feet stay put, also when a sheet is played by its guide.
 - No action puts a body or a prop in the ground, and nobody is inside anybody as they land in the pose.
