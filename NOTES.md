@@ -1,7 +1,7 @@
 # Notes
 
 ## Open questions about the spec
-None.
+- Should `--clean` delete a silhouette that the same run was given? The ticket says every `.ppm`, whoever made it, but rule 7 is there so that a run can't destroy its own input. For now it stays, and isn't counted.
 
 ## Rules that must always hold
 1. Every shadow is cast by the bodies and props in the picture, and the parents judge that same shadow.
@@ -10,13 +10,15 @@ None.
 4. A disguise is one that children could hold: balanced, above the ground, and with nobody inside anybody else. It stays so as they land in it, wobble and yawn.
 5. A disguise survives until the first minute that its likeness is under 70%, and nobody ranks below a rival who was caught sooner.
 6. The same seed and options always give the same pictures.
-7. A run never saves over a silhouette that it was given.
+7. A run never saves over a silhouette that it was given, or deletes one.
 8. A silhouette with specks gives the same ranking and pictures as it does with them rubbed out, and nothing but a speck is ever dropped.
 9. No action is a still: at any number of frames that's allowed, its frames don't all show one pose, unless the disguise leaves no room to move.
-10. A run that's refused because it would replace a silhouette leaves the disk as it found it. Rule 7 comes first if a silhouette is linked into the folder while a run is under way: the run stops on reaching it.
+10. A run that's refused because it would replace a silhouette leaves the disk as it found it, even with `--clean`. Rule 7 comes first if a silhouette is linked into the folder while a run is under way: the run stops on reaching it.
 11. Laying the shadow and then the body over a sheet's bare ground and wall gives that sheet again, within 3 levels in each channel, except in pixels where two edges meet.
 12. Every shadow in a wall sheet or a layer is cast by that cell's bodies and props. In each row of a wall sheet, the wobble's first frame shows the very shadow that the parents judged in that minute.
 13. `--wall` and `--layers` only add files and parts of the guide. They change neither the ranking nor any other picture.
+14. `--clean` deletes nothing but what's directly in FOLDER or FOLDER/sprites, and nothing whose name doesn't end in `.ppm`. Without it, or in a run that exits with 1 or 2, nothing is deleted.
+15. `--clean` changes neither the ranking nor any file that the run saves.
 
 ## Other rules
 - A shadow is judged on a house's wall, since the midnight sun stretches one on the ground past recognition.
@@ -41,5 +43,8 @@ None.
 - Once its specks are gone, a supplied silhouette is cropped, stood on the ground and scaled to between 1.1 and 2.3 m. A part that's thinner than 2 cm at that size is thickened to 4 cm, but a silhouette with nothing thicker is refused. A text mark is square, and `X`, `x`, `*` and `@` are dark too.
 - There are at most 12 rivals, each with a color and a friend of their own.
 - Sheets are lettered in ASCII capitals. Any other character of a silhouette's name is shown as `?`.
-- A run replaces files of the same names in its folder, and leaves the others. If one of them is a silhouette that it was given, it's refused before the search, naming the one that would be saved first. Between two rivals, it names the one who entered first. A silhouette under a name that this run doesn't save is fine.
-- sheets.json is an empty list from before the first sprite sheet is saved until after the last, so a run that stops partway leaves no false guide. Nothing is synced, so after a power cut, run it again.
+- A run replaces files of the same names in its folder, and without `--clean` leaves the others. If one that it would replace is a silhouette that it was given, it's refused before the search, naming the one that would be saved first. Between two rivals, it names the one who entered first. A silhouette under a name that this run doesn't save is fine.
+- `--clean` follows no link inside FOLDER, so if FOLDER/sprites is a link, nothing behind it is deleted. A link whose name ends in `.ppm` is deleted even if it leads to a folder or to nothing.
+- `--clean` keeps a given silhouette's file, any hard link to it, and the link that `--silhouette` names, if it names one. Other links to it are deleted.
+- `--clean` goes through FOLDER/sprites and then FOLDER, in order of name. It stops at the first picture that it can't delete, and prints no count.
+- sheets.json is an empty list from before the first sprite sheet is deleted or saved until after the last is saved, so a run that stops partway leaves no false guide. If it can't be emptied first, as on a full disk, `--clean` deletes the pictures and then empties it. Nothing is synced, so after a power cut, run it again.
