@@ -6,6 +6,7 @@ import json
 import printf
 import system
 import ./action { Action, FrameCount }
+import ./clean
 import ./contest { Entry }
 import ./drawing
 import ./gang { GangSize, Rival }
@@ -21,8 +22,14 @@ import ./wall
 claim never uses Clock
 claim never uses Random
 
-// Every file is written by `save`.
-claim never uses files except [files.read, io.make_folders, save]
+// Every file is written by `save`. The only other changes are making folders and removing names.
+claim never uses files except [
+  files.read,
+  io.make_folders,
+  save,
+  io.Folder.open_to_edit,
+  io.Folder.remove,
+]
 
 // Nothing is searched for, made or saved until the run's files have passed their check.
 claim before contest.hold { check_files returned _ }
@@ -41,6 +48,7 @@ data Options {
   scale: Scale = 64,               // a sprite's pixels to a meter
   wall: WallTimes,                 // a row for the wall sheets: 00:00 to 02:59, or caught
   layers: Bool,                    // also save each sprite sheet's matte, body and shadow
+  clean: Bool,                     // first delete every .ppm in FOLDER and its sprites/, even yours
 } where silhouette.size <= gang, "each --silhouette needs a rival, so raise --gang"
 
 type WallTimes = List<wall.Time> where it.size <= 8, "can be given at most 8 times"
@@ -63,10 +71,11 @@ fn read_thing(file: cli.File) -> Thing {
 const results_file = "results.ppm"
 const village_file = "village.ppm"
 const guide_file = "sheets.json"
+const sprites_name = "sprites"
 
 fn story_file(rival: Rival) -> Text { "{rival.child.name.lower_ascii()}.ppm" }
 
-fn sprites_folder(folder: Path) -> Path { "{folder}/sprites" }
+fn sprites_folder(folder: Path) -> Path { "{folder}/{sprites_name}" }
 
 fn is_one_of(path: Path, inputs: [cli.File]) -> Bool {
   inputs.any(input => io.is_same_file(path, input.path()))
@@ -139,6 +148,12 @@ fn save_sprites(folder: Path, entries: [Entry], layout: Layout, inputs: [cli.Fil
   save_guides(folder, guides, inputs)
 }
 
+fn clean_folder(folder: Path, inputs: [cli.File]) {
+  count = clean.delete_pictures(folder, sprites_name, inputs)
+  Console.print("Old pictures deleted: {count}")
+  _ = Stdout.flush()  // The search may take minutes, and be interrupted.
+}
+
 fn make_everything(options: Options, things: [Thing]) {
   (folder, inputs) = (options.folder.path(), options.silhouette)
   rivals = gang.gather(options.seed, options.gang)
@@ -153,6 +168,7 @@ fn make_everything(options: Options, things: [Thing]) {
   check_files(folder, rivals, layout, inputs)
 
   io.make_folders(folder)
+  if options.clean { clean_folder(folder, inputs) }
   entries = contest.hold(rivals, things, options.effort, options.seed)
   save(folder, results_file, results.sheet(entries, options.seed).to_ppm(), inputs)
   save(folder, village_file, village.sheet(entries).to_ppm(), inputs)

@@ -239,3 +239,54 @@ test "whichever change to the disk fails, the guide fits the sheets"
   save_small_sprites(4) catch _ {}
   check_guides(name => Fs.files.get("sprites/{name}"))
 }
+
+const cleanly = "--gang 1 --effort 1 --frames 3 --directions 1 --scale 8 --clean"
+
+test "--help lists --clean" with scenarios {
+  with_tool(() => { expect run_command("--help").stdout.contains("--clean") })
+}
+
+test "a run that's refused deletes nothing, and prints no count" with scenarios {
+  with_tool(() => {
+    for file in ["old.ppm", "village.ppm", "sprites/old.ppm", "sprites/sheets.json"] {
+      write_file("out/{file}", "#")
+    }
+
+    write_file("out/blank.ppm", "...")
+    before = disk_changes()
+    for (options, exit_code, complaint) in [
+      ("--wall 03:00", 2, "wall"),
+      ("--silhouette missing.txt", 1, "missing.txt"),
+      ("--silhouette out/blank.ppm", 1, "blank.ppm"),
+      ("--silhouette out/village.ppm", 3, "saving village.ppm would replace a silhouette"),
+      ("--silhouette out/sprites/sheets.json", 3, "saving sheets.json would replace a silhouette"),
+    ] {
+      run = run_command("out {cleanly} {options}")
+      expect run.exit_code == exit_code and run.stdout == "" and run.stderr.contains(complaint)
+    }
+
+    expect disk_changes() == before
+  })
+}
+
+test "--clean spares the silhouette that it was given, and doesn't count it" with scenarios {
+  set_time_limit(120s)
+  post = "P1 1 3 111"
+  with_tool(() => {
+    for file in ["post.ppm", "twin.ppm", "sprites/post.ppm"] { write_file("out/{file}", post) }
+    run = run_command("out {cleanly} --silhouette out/sprites/post.ppm")
+    expect run.exit_code == 0 and run.stderr == ""
+    expect run.stdout.starts_with("Old pictures deleted: 2\n1. Sunna the fidget: post, ")
+    expect read_file_bytes("out/sprites/post.ppm")?.utf8_lossy() == post
+    expect read_file_bytes("out/post.ppm") is none and read_file_bytes("out/twin.ppm") is none
+  })
+}
+
+test "a picture that can't be deleted stops the run with 3" with scenarios {
+  with_tool(() => {
+    write_file("out/old.ppm", "#")
+    main_host().edit_disk(disk => { disk.denied = ["out/old.ppm"] })
+    expect run_command("out --clean --effort 1000")
+      == CommandResult { exit_code: 3, stderr: "shadows: \"out/old.ppm\": access is denied\n" }
+  })
+}

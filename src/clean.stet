@@ -1,0 +1,49 @@
+// Deletes the pictures that are in a folder before a run.
+import cli
+import file_details
+import io
+
+// What a file is known by, under any of its names.
+data FileId { device: Int, inode: Int }
+
+// A silhouette that's named through a link needs both that link and the file that it leads to.
+fn ids_of(silhouettes: [cli.File]) -> List<FileId> {
+  var ids = List<FileId>()
+  for silhouette in silhouettes {
+    for follow in [false, true] {
+      if file_details.metadata(silhouette.path(), follow) is some(file) {
+        ids.push(FileId { device: file.device, inode: file.inode })
+      }
+    }
+  }
+
+  ids
+}
+
+fn delete_in(folder: io.Folder, spared: [FileId]) -> Int {
+  var count = 0
+
+  // `list` would look up the other files too, and not say which one it had failed on.
+  for name in folder.list_names() {
+    if not name.ends_with(".ppm") { continue }
+    stat = folder.stat(name) else continue
+    if stat.kind is :folder or spared.has(FileId { device: stat.device, inode: stat.inode }) {
+      continue
+    }
+
+    folder.remove(name, durable: false)
+    count += 1
+  }
+
+  count
+}
+
+// Deletes the pictures that are directly in a folder or in one subfolder of it, apart from the
+// silhouettes, and returns how many it deleted. It follows no link that's inside the folder.
+pub fn delete_pictures(path: Path, subfolder: Str, silhouettes: [cli.File]) -> Int {
+  spared = ids_of(silhouettes)
+  folder = io.Folder.open_to_edit(path)
+  has_subfolder = folder.stat(subfolder) is some(stat) and stat.kind is :folder
+  below = if has_subfolder { delete_in(folder.subfolder(subfolder), spared) } else { 0 }
+  below + delete_in(folder, spared)
+}
