@@ -148,10 +148,19 @@ fn save_sprites(folder: Path, entries: [Entry], layout: Layout, inputs: [cli.Fil
   save_guides(folder, guides, inputs)
 }
 
+fn empty_old_guide(folder: Path, inputs: [cli.File]) {
+  if io.exists("{folder}/{guide_file}") { save_guides(folder, [], inputs) }
+}
+
 fn clean_folder(folder: Path, inputs: [cli.File]) {
+  // The guide mustn't outlast its sheets, but on a full disk they have to make room for it first.
+  var is_guide_left = false
+  empty_old_guide(sprites_folder(folder), inputs) catch _ { is_guide_left = true }
+
   count = clean.delete_pictures(folder, sprites_name, inputs)
   Console.print("Old pictures deleted: {count}")
   _ = Stdout.flush()  // The search may take minutes, and be interrupted.
+  if is_guide_left { empty_old_guide(sprites_folder(folder), inputs) }
 }
 
 fn make_everything(options: Options, things: [Thing]) {

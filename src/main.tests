@@ -1,5 +1,6 @@
 // These tests run the real main on a simulated machine.
-import system { FakeDisk }
+import file_details
+import system { FakeDisk, FakeStdout }
 import server/scenarios { CommandResult, main_host, read_file_bytes, run_command, write_file }
 import ./samples
 
@@ -289,4 +290,40 @@ test "a picture that can't be deleted stops the run with 3" with scenarios {
     expect run_command("out --clean --effort 1000")
       == CommandResult { exit_code: 3, stderr: "shadows: \"out/old.ppm\": access is denied\n" }
   })
+}
+
+test "whichever change to the disk fails during --clean, the guide fits the sheets"
+    with Fs, Disk, FileInfo, FileControl = FakeDisk.new(), Stdout = FakeStdout.new() {
+  set_time_limit(120s)
+  save_small_sprites(3)
+  change = each(0..16)
+  Fs.failing_changes = [change]
+  clean_folder(".", []) catch _ {}
+  check_guides(name => Fs.files.get("sprites/{name}"))
+
+  // By the last choice, there's no change left to fail.
+  if change == 15 { expect not Fs.failing_changes.is_empty() }
+}
+
+test "--clean makes room on a full disk, and then empties the guide"
+    with Fs, Disk, FileInfo, FileControl = FakeDisk.new(), Stdout = FakeStdout.new() {
+  save_small_sprites(3)
+  Fs.free_bytes = 0
+  clean_folder(".", [])
+  expect Fs.files.keys() == ["sprites/sheets.json"]
+  expect Fs.files["sprites/sheets.json"].utf8_lossy() == "[]\n"
+}
+
+test "in a locked folder, the picture is named and not the guide"
+    with Fs, Disk, FileInfo, FileControl = FakeDisk.new(), Stdout = FakeStdout.new() {
+  for name in ["old.ppm", "sheets.json"] { Fs.write_file("out/sprites/{name}", "#") }
+  file_details.chmod("out/sprites", 0o555)
+  expect clean_folder("out", []) fails io.Error { path: "out/sprites/old.ppm", .. }
+}
+
+test "--clean makes no guide where there was none"
+    with Fs, Disk, FileInfo, FileControl = FakeDisk.new(), Stdout = FakeStdout.new() {
+  Fs.write_file("out/sprites/old.ppm", "#")
+  clean_folder("out", [])
+  expect Fs.files.is_empty()
 }
