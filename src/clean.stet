@@ -21,6 +21,13 @@ fn ids_of(silhouettes: [cli.File]) -> List<FileId> {
 }
 
 fn delete_in(folder: io.Folder, spared: [FileId]) -> Int {
+  // A name is only deleted if it was last seen to be neither a folder nor a silhouette.
+  claim before io.Folder.remove(_, name, _) {
+    last io.Folder.stat(_, name) returned some(stat)
+      and stat.kind is not :folder
+      and not spared.has(FileId { device: stat.device, inode: stat.inode })
+  }
+
   var count = 0
 
   // `list` would look up the other files too, and not say which one it had failed on.
@@ -41,6 +48,11 @@ fn delete_in(folder: io.Folder, spared: [FileId]) -> Int {
 // Deletes the pictures that are directly in a folder or in one subfolder of it, apart from the
 // silhouettes, and returns how many it deleted. It follows no link that's inside the folder.
 pub fn delete_pictures(path: Path, subfolder: Str, silhouettes: [cli.File]) -> Int {
+  // Every deletion is counted, and none of them failed.
+  claim if succeeds {
+    result == io.Folder.remove.calls.size and io.Folder.remove never failed
+  }
+
   spared = ids_of(silhouettes)
   folder = io.Folder.open_to_edit(path)
   has_subfolder = folder.stat(subfolder) is some(stat) and stat.kind is :folder

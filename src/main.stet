@@ -31,10 +31,15 @@ claim never uses files except [
   io.Folder.remove,
 ]
 
-// Nothing is searched for, made or saved until the run's files have passed their check.
+// Nothing is searched for, made, saved or deleted until the run's files have passed their check.
 claim before contest.hold { check_files returned _ }
 claim before io.make_folders { check_files returned _ }
 claim before save { check_files returned _ }
+claim before io.Folder.remove { check_files returned _ }
+
+// Only pictures are deleted, and none once the search has begun.
+claim before io.Folder.remove(_, name, _) { name.ends_with(".ppm") }
+claim before io.Folder.remove { contest.hold never called }
 
 // Makes sprite sheets of children whose shadows pass for village things, and saves them in FOLDER.
 data Options {
@@ -164,6 +169,9 @@ fn clean_folder(folder: Path, inputs: [cli.File]) {
 }
 
 fn make_everything(options: Options, things: [Thing]) {
+  claim if not options.clean { io.Folder.remove never called }
+  claim before contest.hold { not options.clean or clean.delete_pictures returned _ }
+
   (folder, inputs) = (options.folder.path(), options.silhouette)
   rivals = gang.gather(options.seed, options.gang)
   layout = Layout {
@@ -190,6 +198,8 @@ fn make_everything(options: Options, things: [Thing]) {
 }
 
 fn main() -> u8 {
+  claim if result is 1 | 2 { io.Folder.remove never called }
+
   options = cli.read<Options>("shadows") catch e { return cli.report(e) }
   supplied = options.silhouette.map(file => read_thing(file)) catch e {
     return io.report(1, "shadows: {system.unquoted_line(e.message)}")
