@@ -6,6 +6,7 @@ A sprite maker for children who dodge bedtime under the midnight sun. From a see
     tmp/main night
     tmp/main cats --seed 5 --gang 3 --silhouette silhouettes/cat.txt --directions 8
     tmp/main night --gang 1 --wall 00:00 --wall caught --layers
+    tmp/main night --seed 2 --clean
 
 The first run takes about 40 seconds on four cores, and writes about 250 MB. It prints the ranking:
 
@@ -31,7 +32,15 @@ The first run takes about 40 seconds on four cores, and writes about 250 MB. It 
 
 Specks are ignored. A patch is a group of dark marks or pixels that are joined by their sides or corners, and one with fewer than a hundredth as many marks as the largest patch is a speck. That can't always tell dirt from drawing: a tiny detail is lost unless it's joined on, and a large blot is kept.
 
-It exits with 1 for a silhouette that it can't use, 2 for a wrong option and 3 if it can't save, or if a sheet would replace one of your silhouettes. That refusal comes before the search, and changes nothing on the disk.
+It exits with 1 for a silhouette that it can't use, 2 for a wrong option and 3 if it can't save or delete, or if a sheet would replace one of your silhouettes. That refusal comes before the search, and changes nothing on the disk.
+
+## Clearing out old pictures
+A run replaces files of the same names and leaves the rest, so an earlier run's pictures can pile up. **`--clean` deletes them, and it also deletes pictures that this program didn't make.** Before the search, it deletes every file whose name ends in `.ppm`, in small letters, that's directly in FOLDER or in FOLDER/sprites. It doesn't ask, and there's no undo. Then it prints `Old pictures deleted: N` above the ranking.
+
+- Files with other endings stay, and so do folders and whatever is deeper inside them. The old `sheets.json` is emptied, since its sheets are gone.
+- A link is deleted itself, and never what it points to. If FOLDER/sprites is a link, nothing behind it is deleted.
+- A picture that you give this run as a `--silhouette` stays, and isn't counted. Your other `.ppm` silhouettes in those folders are deleted.
+- If a picture can't be deleted, the run names it and exits with 3, without searching. A run that exits with 1 or 2, or that's refused because a sheet would replace a silhouette, deletes nothing.
 
 ## Sprites for a game
 **`--wall TIME`** adds a row to the wall sheets, lit by that minute's sun. TIME is HH:MM, from 00:00 to 02:59, or `caught`, which is the minute when that rival is caught, or 02:59 if they never are. Give it up to eight times. The wall is endless, and the camera is the story sheet's, so `--directions` doesn't apply. In each row, the wobble's first frame has the shadow that the parents judged.
@@ -68,7 +77,9 @@ With the first two, you get the sheet again to within 3 levels, except in pixels
 - A shadow that's nowhere on its thing scores 0, and one scores 100% just when it's exact. The scores in between are only tested.
 - The program never reads the clock, or any random number that doesn't come from the seed.
 - Every file is saved by one function, which first checks that the file isn't a silhouette. That it's given all of them, and compares them rightly, is only tested.
-- Nothing is searched for, made or saved until a check for silhouettes in the way has found none. That it covers every file of the run is only tested.
+- Nothing is searched for, made, saved or deleted until a check for silhouettes in the way has found none. That it covers every file of the run is only tested.
+- Nothing is deleted without `--clean`, in a run that exits with 1 or 2, or once the search has begun, and no name is deleted unless it ends in `.ppm`. Keeping to the two folders, sparing folders and silhouettes, and finding every picture are only tested.
+- With `--clean`, the search only begins if no deletion failed, and the count is the number of deletions. Printing it is only tested.
 - A PPM's pixel data has every pixel in order. Its header is only tested.
 
 **Checked as it runs:** a pose is kept only if it's balanced and above the ground, with none of the solids that are drawn more than a centimeter inside another. It's proved that every rival's disguise, and every pose of a wobble or a yawn, has passed that check. Putting those poses into frames is only tested. So is the check itself, against a slow measurement of the solids. It lets a part overlap the one that it hangs from, such as a thigh and the trunk, or a prop and the forearm that holds it.
@@ -77,12 +88,13 @@ With the first two, you get the sheet again to within 3 levels, except in pixels
 - Shadows fall just where the solids block the sun, and the judged shadow is the drawn one, cell for cell, on the wall and on the ground. That goes for the wobble's first frame in each row of a wall sheet too.
 - The layers add up to their sheet. The matte and the shadow agree with a slow model, and no ground or wall gets into the body.
 - `--wall` and `--layers` change neither the ranking nor any other picture.
+- `--clean` changes neither the ranking nor any file that the run saves, and follows no link inside FOLDER.
 - Every drawn piece keeps its size and its place on the body, through each action and from each direction. No prop vanishes at a small `--scale`, from a sheet or its matte.
 - Every action moves, at each number of frames from 3 to 24.
 - Loops join, and planted feet stay put, also when a sheet is played by its guide.
 - No action puts a body or a prop in the ground, and nobody is inside anybody as they land in the pose.
 - No child or prop is cut off in any sheet, and nor is its shadow.
-- The guide fits the sheets beside it, even after a run that couldn't save them all.
+- The guide fits the sheets beside it, even after a run that couldn't save or delete them all. The exception is a `--clean` run that can't rewrite the guide first, as on a full disk, and then stops before it has.
 - The words, charts and photographs of the results belong to the rival and the minute that they name.
 - A silhouette loses its specks and nothing else, as a slow model of the rule says, and gives the same ranking and pictures as a clean one.
 - Silhouettes are read correctly and in time and memory in proportion to their files, the search finds passable disguises, and a seed repeats exactly, on one core or several.
