@@ -69,20 +69,19 @@ With the first two, you get the sheet again to within 3 levels, except in pixels
 
 ## How sure it is
 **Proved:**
-- The contest gives every rival one place, with the thing that was their turn, and a pose for their own body and their friend's.
+- Every rival gets one place in the ranking, attempts the thing that was dealt to them, and poses with their own body and their own friend.
 - Each minute's likeness, from 00:00 to 02:59, is the score of that rival's disguise in that minute. Casting the shadow that's scored is only tested.
 - A disguise survives exactly until the first minute under 70%, and a better likeness never gets a child caught sooner.
-- `--wall caught` means the first minute under 70%, or 02:59 if there's none. What the guide says of a minute has that minute's likeness, and says caught just when it or an earlier one was under 70%. Reading a TIME, and matching those minutes to a sheet's rows, are only tested.
-- Nobody ranks below a rival who was caught sooner, and a tie goes to the better likeness. The results sheet and the printed ranking can only be given a list in that order. What they make of it is only tested.
+- `--wall caught` means the first minute under 70%, or 02:59 if there's none. The guide gives each minute its own likeness, and says caught just when that minute or an earlier one was under 70%. Reading a TIME, and matching those minutes to a sheet's rows, are only tested.
+- Nobody ranks below a rival who was caught sooner, and a tie goes to the better likeness over the whole night. Drawing and printing that ranking are only tested.
 - A shadow that's nowhere on its thing scores 0, and one scores 100% just when it's exact. The scores in between are only tested.
 - The program never reads the clock, or any random number that doesn't come from the seed.
-- Every file is saved by one function, which first checks that the file isn't a silhouette. That it's given all of them, and compares them rightly, is only tested.
-- Nothing is searched for, made, saved or deleted until a check for silhouettes in the way has found none. That it covers every file of the run is only tested.
-- Nothing is deleted without `--clean`, in a run that exits with 1 or 2, or once the search has begun, and no name is deleted unless it ends in `.ppm`. Keeping to the two folders, sparing folders and silhouettes, and finding every picture are only tested.
-- With `--clean`, the search only begins if no deletion failed, and the count is the number of deletions. Printing it is only tested.
+- A run checks for silhouettes in the way before it searches or changes the disk, and again before it saves each file. If it finds one, it doesn't save over it. That these checks find every silhouette is only tested, and they miss one that you move during the run.
+- Only `--clean` deletes anything, only before the search, and only names that end in `.ppm`. A run that exits with 1 or 2 deletes nothing. Keeping to the two folders, sparing folders and silhouettes, and finding every picture are only tested. Saving over a file of the same name doesn't count as deleting it.
+- With `--clean`, the search only begins if no deletion failed, and the count is the number of deletions. Printing the count is only tested.
 - A PPM's pixel data has every pixel in order. Its header is only tested.
 
-**Checked as it runs:** a pose is kept only if it's balanced and above the ground, with none of the solids that are drawn more than a centimeter inside another. It's proved that every rival's disguise, and every pose of a wobble or a yawn, has passed that check. Putting those poses into frames is only tested. So is the check itself, against a slow measurement of the solids. It lets a part overlap the one that it hangs from, such as a thigh and the trunk, or a prop and the forearm that holds it.
+**Checked as it runs:** a pose is kept only if it's balanced and above the ground, with none of the solids that are drawn more than a centimeter inside another. It's proved that every rival's disguise, and every pose of a wobble or a yawn, has passed that check. Putting those poses into frames is only tested. So is the check itself, against a slow measurement of the solids. The check lets a part overlap the one that it hangs from, such as a thigh and the trunk, or a prop and the forearm that holds it.
 
 **Only tested,** mostly on 16 disguises that the search really found (in poses/) and on random ones:
 - Shadows fall just where the solids block the sun, and the judged shadow is the drawn one, cell for cell, on the wall and on the ground. That goes for the wobble's first frame in each row of a wall sheet too.
@@ -94,7 +93,7 @@ With the first two, you get the sheet again to within 3 levels, except in pixels
 - Loops join, and planted feet stay put, also when a sheet is played by its guide.
 - No action puts a body or a prop in the ground, and nobody is inside anybody as they land in the pose.
 - No child or prop is cut off in any sheet, and nor is its shadow.
-- The guide fits the sheets beside it, even after a run that couldn't save or delete them all. The exception is a `--clean` run that can't rewrite the guide first, as on a full disk, and then stops before it has.
+- The guide fits the sheets beside it, even after a run that couldn't save or delete them all. It may not fit if two runs use the folder at once, or if a `--clean` run can't empty the guide first, as on a full disk, and then stops before it has.
 - The words, charts and photographs of the results belong to the rival and the minute that they name.
 - A silhouette loses its specks and nothing else, as a slow model of the rule says, and gives the same ranking and pictures as a clean one.
 - Silhouettes are read correctly and in time and memory in proportion to their files, the search finds passable disguises, and a seed repeats exactly, on one core or several.
