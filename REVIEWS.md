@@ -22,3 +22,39 @@ Each of these was seen. They follow the written rules or take an unusual step, b
 - **Sheets:** in two runs with 15 rivals in all, at scales 8 and 46, every sheet fitted its guide, had a clear border and moved. Its layers added up to it by README.md's formula, away from the wall's foot and pixels where a body's edge meets a shadow's.
 - **Poses:** 264 new searches, on the village's things and five odd shapes, passed the project's checks for collisions, sliding feet, loops, stills and the ground. Every gang of 12 from seeds 0 to 4,999 had a pose to start from.
 - **Limits:** the least and greatest seeds, and the largest sheets with eight wall times and layers. For one rival, those take 6 minutes and 6.9 GB.
+
+## 2027-01-07, a second look
+The program is the same as above, and so is `$small`. Three small bugs turned up, and none loses a picture.
+
+### Bug: a short thin part of a silhouette is dropped, so the shape falls apart
+- **Input:** two blocks joined by a neck, and then a box that's shaded with lines. Each is a single patch, so it has no specks.
+
+      python3 -c "for y in range(400): print('.'*30+'#' if 100<=y<124 else '#'*100)" > neck.txt
+      python3 -c "for y in range(448): print('#'*200 if y%4==0 else '#'+'.'*198+'#')" > hatch.txt
+      tmp/main out $small --silhouette neck.txt
+
+- **Right answer:** the thing beside the rival's name in results.ppm, which the shadow is scored against, is in one piece. Rule 8 says that nothing but a speck is ever dropped, and NOTES.md says that a part thinner than 2 cm is thickened to 4 cm.
+- **What it did:** exited with 0, with no warning. The neck is gone, and the upper block floats 8 cm above the lower. At the default effort it's gone too, and the gap is 4 cm. With `$small`, the box becomes five slabs, and both of its sides and all of its lines are missing from the four 8 cm gaps. It was whole at the default effort. silhouettes/cat.txt, enlarged 30 times, outlined and shaded on every fourth row, came out cut right across in four places.
+
+### Bug: `--clean` follows a link at FOLDER/sprites, and empties the guide behind it
+- **Input:** `tmp/main out $small; mv out/sprites out/keep; ln -s keep out/sprites`. Then start `tmp/main out --clean`, and interrupt it during the search.
+- **Right answer:** out/keep is as it was. NOTES.md and README.md say that `--clean` follows no link inside FOLDER, and README.md says that the guide is emptied because its sheets are gone.
+- **What it did:** left all seven sheets in out/keep, but replaced their sheets.json with `[]`, so a game can't play them. Without `--clean`, the same interrupted run leaves the guide whole.
+
+### Bug: a thin part can be thickened to 8 cm
+- **Input:** a block with a mast in its middle, `python3 -c "for y in range(400): print('#'*120 if y>250 else '.'*59+'##')" > mast.txt`, and then `tmp/main out $small --silhouette mast.txt`.
+- **Right answer:** a mast of 4 cm, as NOTES.md says. It's drawn under 1.2 cm thick, even at 2.3 m.
+- **What it did:** the mast in results.ppm is 8 cm thick all the way up, also at the default effort. Moved nine marks to the left, it's 4 cm.
+
+### For the owner to decide
+1. **A colored or dim picture can become another shape, with no warning.** A pixel only counts as dark if its red, green and blue average under half, which README.md and NOTES.md don't say. An orange cat (255, 165, 0) with black eyes, on white, became just its two eyes. A tree with a light green crown became its trunk. A black cat on gray paper (120) became a solid rectangle, and was "never caught". All three exited with 0, and a gray cat (128) on white was refused as having nothing dark. Should dark be judged against the picture's own background?
+2. **Interrupting a save leaves a hidden piece of a picture, which `--clean` keeps.** Ctrl-C left out/.sunna.ppm.61e23a0d5ccab749.saving~, of 2 MB, and it was still there after `--seed 2 --clean`. The ticket only allows deleting names that end in `.ppm`. Should the program's own leftovers go too?
+3. **If nothing can be written, `--clean` leaves a guide that names deleted sheets.** README.md names this gap. Under `ulimit -f 0`, the run deleted all ten pictures, kept the old sheets.json and exited with 3. I didn't try a real full disk.
+
+### What else was tried, and held
+- **Honest shadows:** for 12 rivals at the default effort, I scored the shadow again from the saved wall sheets' shadow layers, with a script of my own. At `caught` and 02:59 it was within 2 points in 100 of the guide, and at 00:00 within 6. I also looked over their results and village, a story, a grid and some layers.
+- **Slivers:** in six rivals' layers at scale 46, the least that skips samples, no missing piece of a shadow or a matte was over 4 pixels, compared with scale 92.
+- **FOLDER:** before or after the options, nested and new, with `/./` or `..`, as a link, and with a newline, a `*` or a byte that isn't UTF-8. A link in the place of results.ppm or sheets.json stops the run with 3, and what it leads to is unharmed.
+- **During the search:** a silhouette that's edited, deleted or relinked does no harm. A FOLDER that's replaced is used, and one that's deleted gives 3.
+- **Limits:** `--effort 1000`, a silhouette of one mark, and a limit on file size, which gives 3 and leaves no part of a file. A full standard output is reported, with exit code 101.
+- **Headers:** a raw PGM with a comment that touches its last number, as in `255#c`, is called damaged. I didn't count that, since it's refused and so unusual.
