@@ -1,0 +1,42 @@
+#!/bin/sh
+# Runs the built program, $PROGRAM, in an empty folder.
+set -e
+
+small="--gang 1 --effort 1 --frames 3 --directions 1 --scale 8"
+echo "P1 1 3 111" > post
+
+# Runs a command between a run's checks and its search, and then expects exit code $1. The run waits
+# there to print the count for --clean, since its output is a pipe that's full.
+during_search() {
+  expected=$1 code=0
+  shift
+  rm -rf out pipe mine.ppm
+  mkdir -p out/sprites
+  cp post mine.ppm
+  touch out/old.ppm
+  mkfifo pipe
+  exec 3<> pipe
+  dd if=/dev/zero of=pipe bs=4096 count=1000 oflag=nonblock 2> /dev/null || true
+  timeout 120 "$PROGRAM" out $small --clean --silhouette mine.ppm > pipe 2> complaint 3>&- &
+  exec 4< pipe 3>&-
+  while test -e out/old.ppm; do
+    kill -0 $!
+    sleep 0.05
+  done
+
+  "$@"
+  tr -d '\000' <&4 > said
+  exec 4<&-
+  wait $! || code=$?
+  test $code = "$expected"
+}
+
+expect_spared() {
+  cmp post "out/$1"
+  echo "Old pictures deleted: 1" | diff - said
+  echo "shadows: saving ${1##*/} would replace a silhouette, so move it or use another folder" |
+    diff - complaint
+}
+
+during_search 3 mv mine.ppm out/results.ppm
+expect_spared results.ppm
