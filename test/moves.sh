@@ -38,5 +38,29 @@ expect_spared() {
     diff - complaint
 }
 
-during_search 3 mv mine.ppm out/results.ppm
-expect_spared results.ppm
+# The silhouette is moved to each file that a real run saves, and the run stops on reaching it.
+cp post mine.ppm
+"$PROGRAM" plain $small --silhouette mine.ppm > ranking
+set -- $(cd plain && ls -d ./*.* ./*/*)
+test $# = 11
+for file; do
+  during_search 3 mv mine.ppm "out/$file"
+  expect_spared "$file"
+done
+
+# It may get there in other ways. An editor saves it as a new file, under the name that was given.
+link_and_delete() { ln mine.ppm "$1" && rm mine.ppm; }
+move_and_replace() { mv mine.ppm "$1" && echo '#' > mine.ppm; }
+edit_and_link() { cp post draft && mv draft mine.ppm && ln mine.ppm "$1"; }
+for way in "ln mine.ppm" link_and_delete move_and_replace edit_and_link; do
+  during_search 3 $way out/village.ppm
+  expect_spared village.ppm
+done
+
+# A copy isn't protected, and nor is a new file that might get a deleted silhouette's inode.
+delete_and_copy() { rm mine.ppm && cp post out/village.ppm; }
+for change in "cp mine.ppm out/village.ppm" "rm mine.ppm" delete_and_copy; do
+  during_search 0 $change
+  tail -n +2 said | diff ranking -
+  diff -r plain out
+done
