@@ -13,7 +13,7 @@
 7. A run never saves over a silhouette that it was given, or deletes one.
 8. A silhouette with specks gives the same ranking and pictures as it does with them rubbed out, and nothing but a speck is ever dropped.
 9. No action is a still: at any number of frames that's allowed, its frames don't all show one pose, unless the disguise leaves no room to move.
-10. A run that's refused because it would replace a silhouette leaves the disk as it found it, even with `--clean`. Rule 7 comes first if a silhouette is linked into the folder while a run is under way: the run stops on reaching it.
+10. A run that's refused because it would replace a silhouette leaves the disk as it found it, even with `--clean`. Rule 7 comes first if a silhouette is linked or moved into the folder while a run is under way: the run stops on reaching it.
 11. Laying the shadow and then the body over a sheet's bare ground and wall gives that sheet again, within 3 levels in each channel, except in pixels where two edges meet.
 12. Every shadow in a wall sheet or a layer is cast by that cell's bodies and props. In each row of a wall sheet, the wobble's first frame shows the very shadow that the parents judged in that minute.
 13. `--wall` and `--layers` only add files and parts of the guide. They change neither the ranking nor any other picture.
@@ -44,6 +44,7 @@
 - There are at most 12 rivals, each with a color and a friend of their own.
 - Sheets are lettered in ASCII capitals. Any other character of a silhouette's name is shown as `?`.
 - A run replaces files of the same names in its folder, and without `--clean` leaves the others. If one that it would replace is a silhouette that it was given, it's refused before the search, naming the one that would be saved first. Between two rivals, it names the one who entered first. A silhouette under a name that this run doesn't save is fine.
+- During a run, a silhouette is both the file that was read, wherever it's moved to, and any file that takes its place at the given path. A copy isn't one, and a move to another disk makes a copy. Deleting one doesn't stop the run.
 - `--clean` follows no link inside FOLDER, so if FOLDER/sprites is a link, nothing behind it is deleted. A link whose name ends in `.ppm` is deleted even if it leads to a folder or to nothing.
 - `--clean` keeps a given silhouette's file, any hard link to it, and the link that `--silhouette` names, if it names one. Other links to it are deleted.
 - `--clean` goes through FOLDER/sprites and then FOLDER, in order of name. It stops at the first picture that it can't delete, and prints no count.

@@ -1,19 +1,15 @@
 // Deletes the pictures that are in a folder before a run.
-import cli
 import file_details
 import io
-
-// What a file is known by, under any of its names.
-data FileId { device: Int, inode: Int }
+import ./source { FileId, Source }
 
 // A silhouette that's named through a link needs both that link and the file that it leads to.
-fn ids_of(silhouettes: [cli.File]) -> List<FileId> {
+fn ids_of(silhouettes: [Source]) -> List<FileId> {
   var ids = List<FileId>()
   for silhouette in silhouettes {
-    for follow in [false, true] {
-      if file_details.metadata(silhouette.path(), follow) is some(file) {
-        ids.push(FileId { device: file.device, inode: file.inode })
-      }
+    ids.append(silhouette.files())
+    if file_details.metadata(silhouette.path, false) is some(link) {
+      ids.push(FileId { device: link.device, inode: link.inode })
     }
   }
 
@@ -25,7 +21,7 @@ fn delete_in(folder: io.Folder, spared: [FileId]) -> Int {
   claim before io.Folder.remove(_, name, _) {
     last io.Folder.stat(_, name) returned some(stat)
       and stat.kind is not :folder
-      and not spared.has(FileId { device: stat.device, inode: stat.inode })
+      and not spared.has(source.id_of(stat))
   }
 
   var count = 0
@@ -34,9 +30,7 @@ fn delete_in(folder: io.Folder, spared: [FileId]) -> Int {
   for name in folder.list_names() {
     if not name.ends_with(".ppm") { continue }
     stat = folder.stat(name) else continue
-    if stat.kind is :folder or spared.has(FileId { device: stat.device, inode: stat.inode }) {
-      continue
-    }
+    if stat.kind is :folder or spared.has(source.id_of(stat)) { continue }
 
     folder.remove(name, durable: false)
     count += 1
@@ -47,7 +41,7 @@ fn delete_in(folder: io.Folder, spared: [FileId]) -> Int {
 
 // Deletes the pictures that are directly in a folder or in one subfolder of it, apart from the
 // silhouettes, and returns how many it deleted. It follows no link that's inside the folder.
-pub fn delete_pictures(path: Path, subfolder: Str, silhouettes: [cli.File]) -> Int {
+pub fn delete_pictures(path: Path, subfolder: Str, silhouettes: [Source]) -> Int {
   // Every deletion is counted, and none of them failed.
   claim if succeeds {
     result == io.Folder.remove.calls.size and io.Folder.remove never failed

@@ -12,6 +12,7 @@ import ./drawing
 import ./gang { GangSize, Rival }
 import ./results
 import ./search { Effort }
+import ./source { Source }
 import ./sprites { DirectionCount, Layout, Scale, Sheet }
 import ./story
 import ./thing { Thing }
@@ -62,8 +63,13 @@ Options is cli.Cli { folder as "FOLDER", wall as "--wall TIME" }
 
 type BadSilhouette { message: Text }
 
-fn read_thing(file: cli.File) -> Thing {
-  Thing(thing.name_from(file.text()), io.read(file.path())) catch e {
+fn read_thing(file: cli.File, edit inputs: List<Source>) -> Thing {
+  {
+    input = Source(file.path())
+    contents = input.contents()
+    inputs.push(input)
+    Thing(thing.name_from(file.text()), contents)
+  } catch e {
     message = match e {
       drawing.Problem(problem) => "{file.text()}: {problem.message}"
       io.Error(reason) => "{reason.unquoted()}"
@@ -82,8 +88,8 @@ fn story_file(rival: Rival) -> Text { "{rival.child.name.lower_ascii()}.ppm" }
 
 fn sprites_folder(folder: Path) -> Path { "{folder}/{sprites_name}" }
 
-fn is_one_of(path: Path, inputs: [cli.File]) -> Bool {
-  inputs.any(input => io.is_same_file(path, input.path()))
+fn is_one_of(path: Path, inputs: [Source]) -> Bool {
+  inputs.any(input => io.stat(path) is some(stat) and input.files().has(source.id_of(stat)))
 }
 
 fn refusal(name: Str) -> error.Error {
@@ -92,7 +98,7 @@ fn refusal(name: Str) -> error.Error {
 
 // Fails at the first of a run's files that's a silhouette. They're in the order that they're saved
 // in, except that the rivals aren't ranked yet.
-fn check_files(folder: Path, rivals: [Rival], layout: Layout, inputs: [cli.File]) {
+fn check_files(folder: Path, rivals: [Rival], layout: Layout, inputs: [Source]) {
   claim if succeeds { is_one_of never returned true }
 
   for name in [results_file, village_file] { check_file(folder, name, inputs) }
@@ -110,13 +116,13 @@ fn check_files(folder: Path, rivals: [Rival], layout: Layout, inputs: [cli.File]
   }
 }
 
-fn check_file(folder: Path, name: Str, inputs: [cli.File]) {
+fn check_file(folder: Path, name: Str, inputs: [Source]) {
   // A file that can't be looked at isn't a refusal. `save` looks again, and reports it in its turn.
   is_silhouette = is_one_of("{folder}/{name}", inputs) catch _ { return }
   if is_silhouette { fail refusal(name) }
 }
 
-fn save(folder: Path, name: Str, contents: [u8], inputs: [cli.File]) {
+fn save(folder: Path, name: Str, contents: [u8], inputs: [Source]) {
   // Nobody's silhouette is saved over, even if the folder changed during the search.
   claim before io.save(path, _, _) { is_one_of(path, inputs) returned false }
 
@@ -125,17 +131,17 @@ fn save(folder: Path, name: Str, contents: [u8], inputs: [cli.File]) {
   io.save(file, contents, durable: false)
 }
 
-fn save_guides(folder: Path, guides: List<sprites.Guide>, inputs: [cli.File]) {
+fn save_guides(folder: Path, guides: List<sprites.Guide>, inputs: [Source]) {
   save(folder, guide_file, json.pretty(json.encode(guides)) + "\n", inputs)
 }
 
-fn save_sheet(folder: Path, sheet: Sheet, inputs: [cli.File]) -> sprites.Guide {
+fn save_sheet(folder: Path, sheet: Sheet, inputs: [Source]) -> sprites.Guide {
   save(folder, sheet.guide.file, sheet.picture.to_ppm(), inputs)
   for (name, layer) in sheet.layers { save(folder, name, layer.to_ppm(), inputs) }
   sheet.guide
 }
 
-fn save_sprites(folder: Path, entries: [Entry], layout: Layout, inputs: [cli.File]) {
+fn save_sprites(folder: Path, entries: [Entry], layout: Layout, inputs: [Source]) {
   io.make_folders(folder)
 
   // If this run stops partway, an earlier run's guide mustn't be left to describe its sheets.
@@ -153,11 +159,11 @@ fn save_sprites(folder: Path, entries: [Entry], layout: Layout, inputs: [cli.Fil
   save_guides(folder, guides, inputs)
 }
 
-fn empty_old_guide(folder: Path, inputs: [cli.File]) {
+fn empty_old_guide(folder: Path, inputs: [Source]) {
   if io.exists("{folder}/{guide_file}") { save_guides(folder, [], inputs) }
 }
 
-fn clean_folder(folder: Path, inputs: [cli.File]) {
+fn clean_folder(folder: Path, inputs: [Source]) {
   // The guide mustn't outlast its sheets, but on a full disk they have to make room for it first.
   var is_guide_left = false
   empty_old_guide(sprites_folder(folder), inputs) catch _ { is_guide_left = true }
@@ -168,11 +174,11 @@ fn clean_folder(folder: Path, inputs: [cli.File]) {
   if is_guide_left { empty_old_guide(sprites_folder(folder), inputs) }
 }
 
-fn make_everything(options: Options, things: [Thing]) {
+fn make_everything(options: Options, things: [Thing], inputs: [Source]) {
   claim if not options.clean { io.Folder.remove never called }
   claim before contest.hold { not options.clean or clean.delete_pictures returned _ }
 
-  (folder, inputs) = (options.folder.path(), options.silhouette)
+  folder = options.folder.path()
   rivals = gang.gather(options.seed, options.gang)
   layout = Layout {
     frames: options.frames,
@@ -201,11 +207,12 @@ fn main() -> u8 {
   claim if result is 1 | 2 { io.Folder.remove never called }
 
   options = cli.read<Options>("shadows") catch e { return cli.report(e) }
-  supplied = options.silhouette.map(file => read_thing(file)) catch e {
+  var inputs = List<Source>()
+  supplied = options.silhouette.map(file => read_thing(file, edit inputs)) catch e {
     return io.report(1, "shadows: {system.unquoted_line(e.message)}")
   }
 
   things = if supplied.is_empty() { thing.village_things() } else { supplied }
-  make_everything(options, things) catch e { return io.report(3, "shadows: {e}") }
+  make_everything(options, things, inputs) catch e { return io.report(3, "shadows: {e}") }
   0
 }
