@@ -75,3 +75,11 @@ test "a file of another kind isn't in the way, even if it can't be looked at" {
   Fs.denied = ["out/private.txt"]
   expect delete_pictures("out", "sprites", []) == 1
 }
+
+test "a link in the middle of the way to a silhouette stays" {
+  put(["out/real.ppm"])
+  make_symlink("real.ppm", "out/mid.ppm")
+  make_symlink("mid.ppm", "out/top.ppm")
+  expect delete_pictures("out", "sprites", [Source("out/top.ppm")]) == 0
+  expect io.read_text("out/top.ppm") == "out/real.ppm"
+}
