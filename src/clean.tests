@@ -1,4 +1,5 @@
 import file_details { make_symlink }
+import random
 import system { FakeDisk }
 
 with Fs, Disk, FileInfo, FileControl = FakeDisk.new()
@@ -82,4 +83,62 @@ test "a link in the middle of the way to a silhouette stays" {
   make_symlink("mid.ppm", "out/top.ppm")
   expect delete_pictures("out", "sprites", [Source("out/top.ppm")]) == 0
   expect io.read_text("out/top.ppm") == "out/real.ppm"
+}
+
+const places: List<Text> = ["out", "out/sprites", "out/album", "far"]
+
+// Builds a maze of links to files, to folders and to each other, in the places that are cleaned and
+// in some that aren't. Returns the links, and many paths that lead through them to a file.
+fn make_maze(edit rng: random.Rng) -> (List<Text>, List<Text>) {
+  put(places.map(place => "{place}/real.ppm"))
+  var links = List<Text>(), ways: List<List<Text>> = places.map(place => [place])
+  var files = places.map(place => "{place}/real.ppm")
+  for i in 0..8 {
+    (home, goal) = (places[rng.below(places.size)], rng.below(places.size))
+    name = "{i}" + if rng.chance(0.8) { ".ppm" } else { "" }
+    way_to_link = ways[places.find(home) else panic("it's a place")].last() else panic("no way")
+    links.push("{home}/{name}")
+
+    is_to_file = rng.chance(0.5)
+    choices = if is_to_file { files } else { ways[goal] }
+    target = choices[max(rng.below(choices.size), rng.below(choices.size))]
+    top = if rng.chance(0.3) { "/here/" } else { "../".repeat(home.count("/") + 1) }
+    make_symlink(system.any_path(top + target), system.any_path("{home}/{name}"))
+    if is_to_file {
+      files.push("{way_to_link}/{name}")
+    } else {
+      ways[goal].push("{way_to_link}/{name}")
+      files.push("{way_to_link}/{name}/" + if goal == 1 { "../real.ppm" } else { "real.ppm" })
+    }
+  }
+
+  (links, files)
+}
+
+fn is_needed(name: Str, paths: [Path]) -> Bool {
+  io.rename(system.any_path(name), "aside")
+  is_missed = paths.any(path => io.stat(path) is none)
+  io.rename("aside", system.any_path(name))
+  is_missed
+}
+
+test "a picture stays just if a silhouette can't be reached without it" (seed: u16) {
+  var rng = random.new(seed)
+  (links, files) = make_maze(edit rng)
+
+  // A maze can be deeper than the system will go.
+  paths = [files[files.size - 1], files[rng.below(files.size)]]
+    .map(file => system.any_path(file))
+    .filter(path => (io.stat(path) is not none) catch io.Error { reason: :invalid, .. } { false })
+  drawings = paths.map(path => io.read_text(path))
+  names = links + places.map(place => "{place}/real.ppm")
+  doomed = names.filter(name => {
+    name.ends_with(".ppm")
+      and name.cut_last('/').0 is "out" | "out/sprites"
+      and not is_needed(name, paths)
+  })
+
+  expect delete_pictures("out", "sprites", paths.map(path => Source(path))) == doomed.size
+  expect paths.map(path => io.read_text(path)) == drawings
+  expect names.filter(name => file_details.metadata(system.any_path(name), false) is none) == doomed
 }

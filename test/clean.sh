@@ -88,6 +88,22 @@ expect_clean 1 "$ranking" night --silhouette night/post.ppm
 cmp post night/post.ppm
 test ! -L night/other.ppm
 
+# So does every link on the way to it, even if that way goes in and out of the folder.
+rm -r night
+mkdir -p night/album
+cp post night/album/drawing
+ln -s album night/album.ppm
+ln -s album night/other.ppm
+ln -s album.ppm/drawing night/mid.ppm
+ln -s "$PWD/shortcut/mid.ppm" far/hop
+ln -s ../far/hop night/top.ppm
+ln -s ../night/top.ppm far/post
+expect_clean 1 "$ranking" night --silhouette far/post
+expect_clean 10 "$ranking" night --silhouette far/post
+
+# A silhouette may come through a pipe, which has no path to keep.
+cat post | expect_clean 13 "$(echo "$ranking" | sed s/post/stdin/)" night --silhouette /dev/stdin
+
 # The search would take minutes. By then the pictures are gone, and so are their guide's entries.
 "$PROGRAM" fresh --effort 1000 --clean > early &
 trap 'kill $!; wait' EXIT
