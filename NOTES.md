@@ -1,7 +1,7 @@
 # Notes
 
 ## Open questions about the spec
-- Should `--clean` delete a silhouette that the same run was given? The ticket says every `.ppm`, whoever made it, but rule 7 is there so that a run can't destroy its own input. For now it stays, and isn't counted.
+None.
 
 ## Rules that must always hold
 1. Every shadow is cast by the bodies and props in the picture, and the parents judge that same shadow.
@@ -10,7 +10,7 @@
 4. A disguise is one that children could hold: balanced, above the ground, and with nobody inside anybody else. It stays so as they land in it, wobble and yawn.
 5. A disguise survives until the first minute that its likeness is under 70%, and nobody ranks below a rival who was caught sooner.
 6. The same seed and options always give the same pictures.
-7. A run never saves over a silhouette that it was given, or deletes one.
+7. A run never saves over a silhouette that it was given, deletes one, or breaks the path to one.
 8. A silhouette with specks gives the same ranking and pictures as it does with them rubbed out, and nothing but a speck is ever dropped.
 9. No action is a still: at any number of frames that's allowed, its frames don't all show one pose, unless the disguise leaves no room to move.
 10. A run that's refused because it would replace a silhouette leaves the disk as it found it, even with `--clean`. Rule 7 comes first if a silhouette is linked or moved into the folder while a run is under way: the run stops on reaching it.
@@ -46,6 +46,6 @@
 - A run replaces files of the same names in its folder, and without `--clean` leaves the others. If one that it would replace is a silhouette that it was given, it's refused before the search, naming the one that would be saved first. Between two rivals, it names the one who entered first. A silhouette under a name that this run doesn't save is fine.
 - During a run, a silhouette is both the file that was read, wherever it's moved to, and any file that takes its place at the given path. A copy isn't one, and a move to another disk makes a copy. Deleting one doesn't stop the run.
 - `--clean` follows no link inside FOLDER, so if FOLDER/sprites is a link, nothing behind it is deleted. A link whose name ends in `.ppm` is deleted even if it leads to a folder or to nothing.
-- `--clean` keeps a given silhouette's file, any hard link to it, and the link that `--silhouette` names, if it names one. Other links to it are deleted.
+- `--clean` keeps a given silhouette's file, any hard link to it, and every link that the given path goes through, to a file or a folder. It doesn't count them. Other links to it are deleted.
 - `--clean` goes through FOLDER/sprites and then FOLDER, in order of name. It stops at the first picture that it can't delete, and prints no count.
 - sheets.json is an empty list from before the first sprite sheet is deleted or saved until after the last is saved, so a run that stops partway leaves no false guide. If it can't be emptied first, as on a full disk, `--clean` deletes the pictures and then empties it. Nothing is synced, so after a power cut, run it again.

@@ -39,7 +39,7 @@ A run replaces files of the same names and leaves the rest, so an earlier run's 
 
 - Files with other endings stay, and so do folders and whatever is deeper inside them. The old `sheets.json` is emptied, since its sheets are gone.
 - A link is deleted itself, and never what it points to. If FOLDER/sprites is a link, nothing behind it is deleted.
-- A picture that you give this run as a `--silhouette` stays, and isn't counted. Your other `.ppm` silhouettes in those folders are deleted.
+- A picture that you give this run as a `--silhouette` stays, and so does every link that its path goes through. They aren't counted. Your other `.ppm` silhouettes in those folders are deleted.
 - If a picture can't be deleted, the run names it and exits with 3, without searching. A run that exits with 1 or 2, or that's refused because a sheet would replace a silhouette, deletes nothing.
 
 ## Sprites for a game

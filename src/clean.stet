@@ -1,19 +1,11 @@
 // Deletes the pictures that are in a folder before a run.
-import file_details
 import io
+import ./route
 import ./source { FileId, Source }
 
-// A silhouette that's named through a link needs both that link and the file that it leads to.
+// A silhouette needs its file, and every link on the way to it.
 fn ids_of(silhouettes: [Source]) -> List<FileId> {
-  var ids = List<FileId>()
-  for silhouette in silhouettes {
-    ids.append(silhouette.files())
-    if file_details.metadata(silhouette.path, false) is some(link) {
-      ids.push(FileId { device: link.device, inode: link.inode })
-    }
-  }
-
-  ids
+  silhouettes.flat_map(silhouette => silhouette.files() + route.links(silhouette.path))
 }
 
 fn delete_in(folder: io.Folder, spared: [FileId]) -> Int {

@@ -101,8 +101,13 @@ ln -s ../night/top.ppm far/post
 expect_clean 1 "$ranking" night --silhouette far/post
 expect_clean 10 "$ranking" night --silhouette far/post
 
+# The way may end outside the folder, and its names needn't be UTF-8.
+odd=$(printf 'b\377d.ppm')
+ln -s .. "night/$odd"
+expect_clean 13 "$ranking" night --silhouette "night/$odd/post"
+
 # A silhouette may come through a pipe, which has no path to keep.
-cat post | expect_clean 13 "$(echo "$ranking" | sed s/post/stdin/)" night --silhouette /dev/stdin
+cat post | expect_clean 11 "$(echo "$ranking" | sed s/post/stdin/)" night --silhouette /dev/stdin
 
 # The search would take minutes. By then the pictures are gone, and so are their guide's entries.
 "$PROGRAM" fresh --effort 1000 --clean > early &
