@@ -327,3 +327,11 @@ test "--clean makes no guide where there was none"
   clean_folder("out", [])
   expect Fs.files.is_empty()
 }
+
+test "--clean leaves the guide that's behind a link"
+    with Fs, Disk, FileInfo, FileControl = FakeDisk.new(), Stdout = FakeStdout.new() {
+  Fs.write_file("out/keep/sheets.json", "the guide")
+  file_details.make_symlink("keep", "out/sprites")
+  clean_folder("out", [])
+  expect io.read_text("out/keep/sheets.json") == "the guide"
+}
