@@ -335,3 +335,30 @@ test "--clean leaves the guide that's behind a link"
   clean_folder("out", [])
   expect io.read_text("out/keep/sheets.json") == "the guide"
 }
+
+test "wherever links lead, --clean changes only what's really in FOLDER and its sprites/"
+    with Fs, Disk, FileInfo, FileControl = FakeDisk.new(), Stdout = FakeStdout.new() {
+  for folder in ["out", "out/keep", "out/keep/sprites", "far"] {
+    for name in ["old.ppm", "sheets.json"] { Fs.write_file("{folder}/{name}", name) }
+  }
+
+  file_details.make_symlink("keep", "out/hop")
+  target = each("keep", "keep/sprites", "hop", "/here/out/keep", "../out/keep", "../far", ".")
+  if each(false, true) {
+    file_details.make_symlink(system.any_path(target), "out/sprites")
+  } else {
+    io.make_folders("out/sprites")
+    for name in ["old.ppm", "sheets.json"] {
+      beyond = if target.starts_with("/") { target } else { "../{target}" }
+      file_details.make_symlink(system.any_path("{beyond}/{name}"), "out/sprites/{name}")
+    }
+  }
+
+  var expected = copy Fs.files
+  expected.retain((file, _) => file != "out/old.ppm")
+
+  // The guide is tried a second time if there's no room for it at first.
+  Fs.free_bytes = each(0, 1000)
+  clean_folder("out", []) catch io.Error { path: "out/sprites/sheets.json", .. } {}  // It's a link.
+  expect Fs.files == expected
+}
