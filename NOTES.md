@@ -45,7 +45,7 @@ None.
 - Sheets are lettered in ASCII capitals. Any other character of a silhouette's name is shown as `?`.
 - A run replaces files of the same names in its folder, and without `--clean` leaves the others. If one that it would replace is a silhouette that it was given, it's refused before the search, naming the one that would be saved first. Between two rivals, it names the one who entered first. A silhouette under a name that this run doesn't save is fine.
 - During a run, a silhouette is both the file that was read, wherever it's moved to, and any file that takes its place at the given path. A copy isn't one, and a move to another disk makes a copy. Deleting one doesn't stop the run.
-- `--clean` follows no link inside FOLDER, so if FOLDER/sprites is a link, nothing behind it is deleted. A link whose name ends in `.ppm` is deleted even if it leads to a folder or to nothing.
+- `--clean` follows no link inside FOLDER, so if FOLDER/sprites is a link, everything behind it stays as it was until the run saves there, even the guide. A link whose name ends in `.ppm` is deleted even if it leads to a folder or to nothing.
 - `--clean` keeps a given silhouette's file, any hard link to it, and every link that the given path goes through, to a file or a folder. It doesn't count them. Other links to it are deleted.
 - `--clean` goes through FOLDER/sprites and then FOLDER, in order of name. It stops at the first picture that it can't delete, and prints no count.
 - sheets.json is an empty list from before the first sprite sheet is deleted or saved until after the last is saved, so a run that stops partway leaves no false guide. If it can't be emptied first, as on a full disk, `--clean` deletes the pictures and then empties it. Nothing is synced, so after a power cut, run it again.

@@ -38,7 +38,7 @@ It exits with 1 for a silhouette that it can't use, 2 for a wrong option and 3 i
 A run replaces files of the same names and leaves the rest, so an earlier run's pictures can pile up. **`--clean` deletes them, and it also deletes pictures that this program didn't make.** Before the search, it deletes every file whose name ends in `.ppm`, in small letters, that's directly in FOLDER or in FOLDER/sprites. It doesn't ask, and there's no undo. Then it prints `Old pictures deleted: N` above the ranking.
 
 - Files with other endings stay, and so do folders and whatever is deeper inside them. The old `sheets.json` is emptied, since its sheets are gone.
-- A link is deleted itself, and never what it points to. If FOLDER/sprites is a link, nothing behind it is deleted.
+- A link is deleted itself, and never what it points to. If FOLDER/sprites is a link, nothing behind it is deleted or emptied.
 - A picture that you give this run as a `--silhouette` stays, and so does every link that its path goes through. They aren't counted. Your other `.ppm` silhouettes in those folders are deleted.
 - If a picture can't be deleted, the run names it and exits with 3, without searching. A run that exits with 1 or 2, or that's refused because a sheet would replace a silhouette, deletes nothing.
 

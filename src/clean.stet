@@ -1,4 +1,5 @@
 // Deletes the pictures that are in a folder before a run.
+import file_details
 import io
 import ./route
 import ./source { FileId, Source }
@@ -31,6 +32,9 @@ fn delete_in(folder: io.Folder, spared: [FileId]) -> Int {
   count
 }
 
+// A subfolder is only cleaned if it's really there, and not behind a link.
+pub fn enters(subfolder: Path) -> Bool { file_details.metadata(subfolder, false)?.kind == :folder }
+
 // Deletes the pictures that are directly in a folder or in one subfolder of it, apart from the
 // silhouettes, and returns how many it deleted. It follows no link that's inside the folder.
 pub fn delete_pictures(path: Path, subfolder: Str, silhouettes: [Source]) -> Int {
@@ -41,7 +45,7 @@ pub fn delete_pictures(path: Path, subfolder: Str, silhouettes: [Source]) -> Int
 
   spared = ids_of(silhouettes)
   folder = io.Folder.open_to_edit(path)
-  has_subfolder = folder.stat(subfolder) is some(stat) and stat.kind is :folder
+  has_subfolder = enters("{path}/{subfolder}")
   below = if has_subfolder { delete_in(folder.subfolder(subfolder), spared) } else { 0 }
   below + delete_in(folder, spared)
 }

@@ -160,7 +160,7 @@ fn save_sprites(folder: Path, entries: [Entry], layout: Layout, inputs: [Source]
 }
 
 fn empty_old_guide(folder: Path, inputs: [Source]) {
-  if io.exists("{folder}/{guide_file}") { save_guides(folder, [], inputs) }
+  if clean.enters(folder) and io.exists("{folder}/{guide_file}") { save_guides(folder, [], inputs) }
 }
 
 fn clean_folder(folder: Path, inputs: [Source]) {
