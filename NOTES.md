@@ -1,7 +1,7 @@
 # Notes
 
 ## Open questions about the spec
-None.
+- May FOLDER/sprites be a link to FOLDER itself? That used to work. It's now refused, since it isn't a folder *inside* FOLDER, and `--clean` would delete the sheets behind it.
 
 ## Rules that must always hold
 1. Every shadow is cast by the bodies and props in the picture, and the parents judge that same shadow.
@@ -13,7 +13,7 @@ None.
 7. A run never saves over a silhouette that it was given, deletes one, or breaks the path to one.
 8. A silhouette with specks gives the same ranking and pictures as it does with them rubbed out, and nothing but a speck is ever dropped.
 9. No action is a still: at any number of frames that's allowed, its frames don't all show one pose, unless the disguise leaves no room to move.
-10. A run that's refused because it would replace a silhouette leaves the disk as it found it, even with `--clean`. Rule 7 comes first if a silhouette is linked or moved into the folder while a run is under way: the run stops on reaching it.
+10. A run that's refused for something in its way, such as a silhouette, leaves the disk as it found it, even with `--clean`. Rule 7 comes first if a silhouette is linked or moved into the folder while a run is under way: the run stops on reaching it.
 11. Laying the shadow and then the body over a sheet's bare ground and wall gives that sheet again, within 3 levels in each channel, except in pixels where two edges meet.
 12. Every shadow in a wall sheet or a layer is cast by that cell's bodies and props. In each row of a wall sheet, the wobble's first frame shows the very shadow that the parents judged in that minute.
 13. `--wall` and `--layers` only add files and parts of the guide. They change neither the ranking nor any other picture.
@@ -44,6 +44,8 @@ None.
 - There are at most 12 rivals, each with a color and a friend of their own.
 - Sheets are lettered in ASCII capitals. Any other character of a silhouette's name is shown as `?`.
 - A run replaces files of the same names in its folder, and without `--clean` leaves the others. If one that it would replace is a silhouette that it was given, it's refused before the search, naming the one that would be saved first. Between two rivals, it names the one who entered first. A silhouette under a name that this run doesn't save is fine.
+- A pipe, a socket or a device under a name that the run saves is an obstacle too, unless `--clean` deletes it. So is a link that `--clean` would delete, if the way to FOLDER/sprites goes through it.
+- Of several obstacles, a run names a silhouette, or else FOLDER/sprites, or else the one that would be saved first. A link to a silhouette counts as that silhouette, unless it leads out of its folder and `--clean` deletes it.
 - During a run, a silhouette is both the file that was read, wherever it's moved to, and any file that takes its place at the given path. A copy isn't one, and a move to another disk makes a copy. Deleting one doesn't stop the run.
 - `--clean` follows no link inside FOLDER, so if FOLDER/sprites is a link, everything behind it stays as it was until the run saves there, even the guide. A link whose name ends in `.ppm` is deleted even if it leads to a folder or to nothing.
 - `--clean` keeps a given silhouette's file, any hard link to it, and every link that the given path goes through, to a file or a folder. It doesn't count them. Other links to it are deleted.

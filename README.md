@@ -32,7 +32,12 @@ The first run takes about 40 seconds on four cores, and writes about 250 MB. It 
 
 Specks are ignored. A patch is a group of dark marks or pixels that are joined by their sides or corners, and one with fewer than a hundredth as many marks as the largest patch is a speck. That can't always tell dirt from drawing: a tiny detail is lost unless it's joined on, and a large blot is kept.
 
-It exits with 1 for a silhouette that it can't use, 2 for a wrong option and 3 if it can't save or delete, or if a sheet would replace one of your silhouettes. That refusal comes before the search, and changes nothing on the disk. If you move or link a silhouette to a sheet's name during the search, the run stops on reaching that name. A copy isn't protected.
+It exits with 1 for a silhouette that it can't use, 2 for a wrong option and 3 if it can't save or delete, or if something is in its way:
+- A sheet would replace one of your silhouettes.
+- FOLDER/sprites is a file, or a link that doesn't lead to a folder inside FOLDER. To use another disk, move or link the whole of FOLDER.
+- A name that the run saves belongs to a folder, or to a link that the run won't delete.
+
+Those refusals come before any deleting or searching, and change nothing on the disk. A full disk or a missing permission may only be reported when it's met. If you move or link a silhouette to a sheet's name during the search, the run stops on reaching that name. A copy isn't protected.
 
 ## Clearing out old pictures
 A run replaces files of the same names and leaves the rest, so an earlier run's pictures can pile up. **`--clean` deletes them, and it also deletes pictures that this program didn't make.** Before the search, it deletes every file whose name ends in `.ppm`, in small letters, that's directly in FOLDER or in FOLDER/sprites. It doesn't ask, and there's no undo. Then it prints `Old pictures deleted: N` above the ranking.
@@ -40,7 +45,7 @@ A run replaces files of the same names and leaves the rest, so an earlier run's 
 - Files with other endings stay, and so do folders and whatever is deeper inside them. The old `sheets.json` is emptied, since its sheets are gone.
 - A link is deleted itself, and never what it points to. If FOLDER/sprites is a link, nothing behind it is deleted or emptied.
 - A picture that you give this run as a `--silhouette` stays, and so does every link that its path goes through. They aren't counted. Your other `.ppm` silhouettes in those folders are deleted.
-- If a picture can't be deleted, the run names it and exits with 3, without searching. A run that exits with 1 or 2, or that's refused because a sheet would replace a silhouette, deletes nothing.
+- If a picture can't be deleted, the run names it and exits with 3, without searching. A run that exits with 1 or 2, or that's refused for something in its way, deletes nothing.
 
 ## Sprites for a game
 **`--wall TIME`** adds a row to the wall sheets, lit by that minute's sun. TIME is HH:MM, from 00:00 to 02:59, or `caught`, which is the minute when that rival is caught, or 02:59 if they never are. Give it up to eight times. The wall is endless, and the camera is the story sheet's, so `--directions` doesn't apply. In each row, the wobble's first frame has the shadow that the parents judged.
@@ -76,7 +81,7 @@ With the first two, you get the sheet again to within 3 levels, except in pixels
 - Nobody ranks below a rival who was caught sooner, and a tie goes to the better likeness over the whole night. Drawing and printing that ranking are only tested.
 - A shadow that's nowhere on its thing scores 0, and one scores 100% just when it's exact. The scores in between are only tested.
 - The program never reads the clock, or any random number that doesn't come from the seed.
-- A run checks for silhouettes in the way before it searches or changes the disk, and again before it saves each file. If it finds one, it doesn't save over it. That these checks find every silhouette is only tested, and that includes one that you move or link there during the search.
+- A run finishes its check of what's in the way before it searches or changes the disk, and looks for a silhouette again before it saves each file. If it finds one, it doesn't save over it. That these checks find every obstacle is only tested, as is finding a silhouette that you move or link there during the search.
 - Only `--clean` deletes anything, only before the search, and only names that end in `.ppm`. A run that exits with 1 or 2 deletes nothing. Keeping to the two folders, sparing folders and silhouettes, and finding every picture are only tested. Saving over a file of the same name doesn't count as deleting it.
 - With `--clean`, the search only begins if no deletion failed, and the count is the number of deletions. Printing the count is only tested.
 - A PPM's pixel data has every pixel in order. Its header is only tested.

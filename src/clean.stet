@@ -6,7 +6,15 @@ import ./source { FileId, Source }
 
 // A silhouette needs its file, and every link on the way to it.
 fn ids_of(silhouettes: [Source]) -> List<FileId> {
-  silhouettes.flat_map(silhouette => silhouette.files() + route.links(silhouette.path))
+  silhouettes.flat_map(silhouette => {
+    silhouette.files() + route.links(silhouette.path).map(link => link.id)
+  })
+}
+
+fn is_picture(name: Str) -> Bool { name.ends_with(".ppm") }
+
+fn stays(stat: io.Stat, spared: [FileId]) -> Bool {
+  stat.kind is :folder or spared.has(source.id_of(stat))
 }
 
 fn delete_in(folder: io.Folder, spared: [FileId]) -> Int {
@@ -21,9 +29,9 @@ fn delete_in(folder: io.Folder, spared: [FileId]) -> Int {
 
   // `list` would look up the other files too, and not say which one it had failed on.
   for name in folder.list_names() {
-    if not name.ends_with(".ppm") { continue }
+    if not is_picture(name) { continue }
     stat = folder.stat(name) else continue
-    if stat.kind is :folder or spared.has(source.id_of(stat)) { continue }
+    if stays(stat, spared) { continue }
 
     folder.remove(name, durable: false)
     count += 1
@@ -48,4 +56,20 @@ pub fn delete_pictures(path: Path, subfolder: Str, silhouettes: [Source]) -> Int
   has_subfolder = enters("{path}/{subfolder}")
   below = if has_subfolder { delete_in(folder.subfolder(subfolder), spared) } else { 0 }
   below + delete_in(folder, spared)
+}
+
+// Says whether `delete_pictures` would delete this name from `place`, which may be any folder.
+pub fn would_delete(
+  path: Path,
+  subfolder: Str,
+  silhouettes: [Source],
+  place: Path,
+  name: Str,
+) -> Bool {
+  below: Path = "{path}/{subfolder}"
+  is_cleaned = io.is_same_file(place, path) or (enters(below) and io.is_same_file(place, below))
+  is_cleaned
+    and is_picture(name)
+    and io.Folder.open_to_read(place).stat(name) is some(stat)
+    and not stays(stat, ids_of(silhouettes))
 }

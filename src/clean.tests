@@ -138,7 +138,13 @@ test "a picture stays just if a silhouette can't be reached without it" (seed: u
       and not is_needed(name, paths)
   })
 
-  expect delete_pictures("out", "sprites", paths.map(path => Source(path))) == doomed.size
+  sources = paths.map(path => Source(path))
+  for file in names {
+    (place, some(name)) = file.cut_last('/') else panic("it's in a folder")
+    expect would_delete("out", "sprites", sources, system.any_path(place), name) == doomed.has(file)
+  }
+
+  expect delete_pictures("out", "sprites", sources) == doomed.size
   expect paths.map(path => io.read_text(path)) == drawings
   expect names.filter(name => file_details.metadata(system.any_path(name), false) is none) == doomed
 }

@@ -10,6 +10,7 @@ import ./clean
 import ./contest { Entry }
 import ./drawing
 import ./gang { GangSize, Rival }
+import ./obstacle
 import ./results
 import ./search { Effort }
 import ./source { Source }
@@ -86,39 +87,72 @@ const sprites_name = "sprites"
 
 fn story_file(rival: Rival) -> Text { "{rival.child.name.lower_ascii()}.ppm" }
 
-fn sprites_folder(folder: Path) -> Path { "{folder}/{sprites_name}" }
+// If this is a link, it may go out of the folder and back in. The limits keep it from ending
+// outside.
+fn sprites_folder(folder: Path) -> Path {
+  path: Path = "{folder}/{sprites_name}"
+  path.any_links()
+}
 
 fn is_one_of(path: Path, inputs: [Source]) -> Bool {
-  inputs.any(input => io.stat(path) is some(stat) and input.files().has(source.id_of(stat)))
+  stat = io.stat(path.any_links()) else return false
+  inputs.any(input => input.files().has(source.id_of(stat)))
 }
 
 fn refusal(name: Str) -> error.Error {
   error.other("saving {name} would replace a silhouette, so move it or use another folder")
 }
 
-// Fails at the first of a run's files that's a silhouette. They're in the order that they're saved
-// in, except that the rivals aren't ranked yet.
-fn check_files(folder: Path, rivals: [Rival], layout: Layout, inputs: [Source]) {
-  claim if succeeds { is_one_of never returned true }
-
-  for name in [results_file, village_file] { check_file(folder, name, inputs) }
-  for rival in rivals { check_file(folder, story_file(rival), inputs) }
-
-  // If this is a link that the limits deny, each look inside it would log a complaint.
-  _ = io.stat(sprites_folder(folder)) catch _ { return }
-  check_file(sprites_folder(folder), guide_file, inputs)
+// Returns the folder and the name of each file that a run saves. They're in the order that they're
+// saved in, except that the rivals aren't ranked yet.
+fn files_to_save(folder: Path, rivals: [Rival], layout: Layout) -> List<(Path, Text)> {
+  var files = List<(Path, Text)>()
+  for name in [results_file, village_file] { files.push((folder, name)) }
+  for rival in rivals { files.push((folder, story_file(rival))) }
+  files.push((sprites_folder(folder), guide_file))
   for rival in rivals {
     for action in Action.all {
       for name in sprites.file_names(rival, action, layout) {
-        check_file(sprites_folder(folder), name, inputs)
+        files.push((sprites_folder(folder), name))
       }
     }
   }
+
+  files
 }
 
-fn check_file(folder: Path, name: Str, inputs: [Source]) {
-  // A file that can't be looked at isn't a refusal. `save` looks again, and reports it in its turn.
-  is_silhouette = is_one_of("{folder}/{name}", inputs) catch _ { return }
+// Fails at the first of a run's files that's a silhouette, or else at anything that's in the way.
+fn check_files(
+  folder: Path,
+  files: [(Path, Text)],
+  inputs: [Source],
+  is_deleted: fn(Path, Str) -> Bool fails io.Error,
+) {
+  claim if succeeds { is_one_of never returned true }
+
+  if io.stat(folder)?.kind != :folder { return }
+  for (place, name) in files { check_file(place, name, inputs, is_deleted) }
+  obstacle.check_subfolder(folder, sprites_folder(folder), is_deleted)
+  for (place, name) in files { obstacle.check_name(place, name, is_deleted) }
+}
+
+fn check_file(
+  folder: Path,
+  name: Str,
+  inputs: [Source],
+  is_deleted: fn(Path, Str) -> Bool fails io.Error,
+) {
+  file: Path = "{folder}/{name}"
+
+  // A link to a silhouette that's elsewhere does no harm if it's deleted first. What can't be
+  // looked at is left to the checks that follow.
+  is_silhouette = {
+    is_harmless = not io.is_within(file.any_links(), folder) and is_deleted(folder, name)
+    not is_harmless and is_one_of(file, inputs)
+  } catch _ {
+    return
+  }
+
   if is_silhouette { fail refusal(name) }
 }
 
@@ -188,7 +222,9 @@ fn make_everything(options: Options, things: [Thing], inputs: [Source]) {
     has_layers: options.layers,
   }
 
-  check_files(folder, rivals, layout, inputs)
+  check_files(folder, files_to_save(folder, rivals, layout), inputs, (place, name) => {
+    options.clean and clean.would_delete(folder, sprites_name, inputs, place, name)
+  })
 
   io.make_folders(folder)
   if options.clean { clean_folder(folder, inputs) }

@@ -52,7 +52,7 @@ done
 link_and_delete() { ln mine.ppm "$1" && rm mine.ppm; }
 move_and_replace() { mv mine.ppm "$1" && echo '#' > mine.ppm; }
 edit_and_link() { cp post draft && mv draft mine.ppm && ln mine.ppm "$1"; }
-for way in "ln mine.ppm" link_and_delete move_and_replace edit_and_link; do
+for way in "ln mine.ppm" "ln -s ../mine.ppm" link_and_delete move_and_replace edit_and_link; do
   during_search 3 $way out/village.ppm
   expect_spared village.ppm
 done
@@ -63,4 +63,12 @@ for change in "cp mine.ppm out/village.ppm" "rm mine.ppm" delete_and_copy; do
   during_search 0 $change
   tail -n +2 said | diff ranking -
   diff -r plain out
+done
+
+# A link that's made too late to be refused still can't have anything saved outside the folder.
+mkdir far
+link_sprites() { rmdir out/sprites && ln -s ../far out/sprites; }
+for change in link_sprites "ln -s ../../far/new out/sprites/sheets.json"; do
+  during_search 3 $change
+  test -z "$(ls -A far)"
 done
