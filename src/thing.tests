@@ -157,9 +157,9 @@ test "a speck in the corner of a scan doesn't shrink the cat or lift it" {
   expect Thing("cat", as_pgm(dirty)) == Thing("cat", as_pgm(scanned_cat()))
 }
 
-// A slow model of README.md's rule. Each dark mark gets a number, and takes any lower one that it
-// touches, until each patch has just one.
-fn rubbed_clean(rows: Drawing) -> Drawing {
+// A slow model of README.md's patches. Each dark mark gets a number, and takes any lower one that
+// it touches, until each patch has just one.
+fn slow_patches(rows: Drawing) -> Map<(Int, Int), Int> {
   var patch_of = Map<(Int, Int), Int>()
   for y, row in rows {
     for x, is_dark in row {
@@ -181,6 +181,11 @@ fn rubbed_clean(rows: Drawing) -> Drawing {
     }
   }
 
+  patch_of
+}
+
+fn rubbed_clean(rows: Drawing) -> Drawing {
+  patch_of = slow_patches(rows)
   var sizes = Map<Int, Int>(), clean = rows
   for _, patch in patch_of { sizes.increment(patch) }
   most = sizes.values().max() else 0
@@ -215,4 +220,21 @@ test "a hundredth of the largest patch is kept, and anything less is a speck" {
 test "specks don't add up, even if they outweigh the drawing" {
   block = ("#".repeat(10) + "\n").repeat(11)
   expect Thing("block", block + "\n#.#.#.#.#\n".repeat(50)) == Thing("block", block)
+}
+
+fn count_pieces(shape: Mask) -> Int {
+  cells = List.filled_by(side, y => List.filled_by(side, x => shape.has(x, y)))
+  Set.of(slow_patches(cells).values()).size
+}
+
+fn blocks_with(neck: Str) -> Text {
+  row = "#".repeat(100) + "\n"
+  row.repeat(100) + neck + row.repeat(276)
+}
+
+test "a reindeer, a thin neck and a shaded box are each in one piece, at every size" {
+  neck = blocks_with((".".repeat(30) + "#\n").repeat(24))
+  box = ("#".repeat(200) + "\n" + ("#" + ".".repeat(198) + "#\n").repeat(3)).repeat(112)
+  sizes = Thing("whole", each(reindeer_file.utf8_lossy(), neck, box)).sizes
+  expect sizes.map(count_pieces) == List.filled(sizes.size, 1)
 }
