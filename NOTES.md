@@ -19,6 +19,7 @@
 13. `--wall` and `--layers` only add files and parts of the guide. They change neither the ranking nor any other picture.
 14. `--clean` deletes nothing but what's directly in FOLDER or FOLDER/sprites, and nothing whose name doesn't end in `.ppm`. Without it, or in a run that exits with 1 or 2, nothing is deleted.
 15. `--clean` changes neither the ranking nor any file that the run saves.
+16. What's drawn in one piece is shown and judged in one piece, at every size. The village's own things are exempt.
 
 ## Other rules
 - A shadow is judged on a house's wall, since the midnight sun stretches one on the ground past recognition.
@@ -41,6 +42,7 @@
 - Each village thing has a few props to choose from, and a supplied one has them all.
 - Each patch counts alone, however many specks there are, and light holes aren't filled. The built-in things keep all of their marks.
 - Once its specks are gone, a supplied silhouette is cropped, stood on the ground and scaled to between 1.1 and 2.3 m. A part that's thinner than 2 cm at that size is thickened to 4 cm, but a silhouette with nothing thicker is refused. A text mark is square, and `X`, `x`, `*` and `@` are dark too.
+- Where scaling leaves a patch in pieces, each drawn line between them is put back, in the cells that it overlaps. A size at which no patch is in pieces is left alone. A cell with two patches in it belongs to the one with more marks there, so a line that only comes near another patch isn't joined to it.
 - There are at most 12 rivals, each with a color and a friend of their own.
 - Sheets are lettered in ASCII capitals. Any other character of a silhouette's name is shown as `?`.
 - A run replaces files of the same names in its folder, and without `--clean` leaves the others. If one that it would replace is a silhouette that it was given, it's refused before the search, naming the one that would be saved first. Between two rivals, it names the one who entered first. A silhouette under a name that this run doesn't save is fine.

@@ -30,7 +30,7 @@ The first run takes about 40 seconds on four cores, and writes about 250 MB. It 
 
 **Your own silhouette** is a text file with `#` for shadow and `.` for light, like those in silhouettes/, or a PBM, PGM or PPM picture that's dark on light. Upright shapes work best. Repeat `--silhouette` to share several among the rivals.
 
-Specks are ignored. A patch is a group of dark marks or pixels that are joined by their sides or corners, and one with fewer than a hundredth as many marks as the largest patch is a speck. That can't always tell dirt from drawing: a tiny detail is lost unless it's joined on, and a large blot is kept.
+Specks are ignored. A patch is a group of dark marks or pixels that are joined by their sides or corners, and one with fewer than a hundredth as many marks as the largest patch is a speck. That can't always tell dirt from drawing: a tiny detail is lost unless it's joined on, and a large blot is kept. Each patch that's left stays in one piece when it's scaled, joined along the lines that you drew.
 
 It exits with 1 for a silhouette that it can't use, 2 for a wrong option and 3 if it can't save or delete, or if something is in its way:
 - A sheet would replace one of your silhouettes.
@@ -101,6 +101,7 @@ With the first two, you get the sheet again to within 3 levels, except in pixels
 - The guide fits the sheets beside it, even after a run that couldn't save or delete them all. It may not fit if two runs use the folder at once, or if a `--clean` run can't empty the guide first, as on a full disk, and then stops before it has.
 - The words, charts and photographs of the results belong to the rival and the minute that they name.
 - A silhouette loses its specks and nothing else, as a slow model of the rule says, and gives the same ranking and pictures as a clean one.
+- No patch of a supplied silhouette falls apart at any size, and a join only goes where there's ink.
 - Silhouettes are read correctly and in time and memory in proportion to their files, the search finds passable disguises, and a seed repeats exactly, on one core or several.
 
 **Not checked:** collisions outside the pose, which are common. In the leap of the snap, legs and props pass through their own child or the friend, and a prop or a hand dips into a body as they run, skid, dance or are carried. That's allowed, since it hardly shows at a sprite's size.

@@ -1,6 +1,7 @@
 // The things that a shadow can pass for.
 import ./drawing { Drawing, Problem }
-import ./mask { Mask, side }
+import ./joins { Scaled, Span }
+import ./mask { Mask, Place, side }
 import ./prop { Prop }
 import ./specks
 
@@ -13,24 +14,31 @@ const smallest = 28
 const largest = 58
 
 pub fn Thing.new(name: Str, file: [u8]) -> Thing {
-  in_sizes(name, cropped(specks.rubbed_out(drawing.parse(file))), smallest, largest, Prop.all)
+  supplied(name, cropped(specks.rubbed_out(drawing.parse(file))))
+}
+
+fn supplied(name: Str, crop: Crop) -> Thing {
+  Thing { name, sizes: joins.mended(in_sizes(crop, smallest, largest), crop.rows), kit: Prop.all }
 }
 
 // The village's own things are drawn at life size, a mark to a cell, and stay close to it.
 fn life_sized(name: Str, file: [u8], kit: [Prop]) -> Thing {
   crop = cropped(drawing.parse(file))
-  in_sizes(name, crop, crop.longer_side() - 2, crop.longer_side() + 4, kit)
+  sizes = in_sizes(crop, crop.longer_side() - 2, crop.longer_side() + 4)
+  Thing { name, sizes: sizes.map(size => size.shape), kit }
 }
 
-fn in_sizes(name: Str, crop: Crop, least: Int, most: Int, kit: [Prop]) -> Thing {
-  var sizes = List<Mask>()
+fn in_sizes(crop: Crop, least: Int, most: Int) -> List<Scaled> {
+  var sizes = List<Scaled>()
   for cells in least..=most by 2 {
     bulk = fitted(crop, cells)
-    if not bulk.is_blank() { sizes.push(with_thin_parts(bulk, traced(crop, cells))) }
+    if bulk.is_blank() { continue }
+    (columns, rows) = spans(crop, cells)
+    sizes.push(Scaled { shape: with_thin_parts(bulk, traced(crop, cells)), columns, rows })
   }
 
   if sizes.is_empty() { fail Problem.too_faint }
-  Thing { name, sizes, kit }
+  sizes
 }
 
 // The rectangle around all that's dark. A row that ends early is light from there on.
@@ -92,6 +100,17 @@ fn traced(crop: Crop, cells: Int) -> Mask {
   }
 
   trace
+}
+
+// Places a rectangle as `fitted` does. Returns the marks that overlap each column, and each row.
+fn spans(crop: Crop, cells: Int) -> (List<Span>, List<Span>) {
+  (width, height) = crop.scaled(cells)
+  columns = List.filled_by(width, x => span((side - width) / 2 + x, x, width, crop.width))
+  (columns, List.filled_by(height, y => span(height - 1 - y, y, height, crop.rows.size)))
+}
+
+fn span(cell: Place, part: Int, parts: Int, marks: Int) -> Span {
+  Span { cell, start: part * marks / parts, end: ((part + 1) * marks).ceil_div(parts) }
 }
 
 // A pole or an antler may be too thin to darken half of any cell. This puts back whatever is clear

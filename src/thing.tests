@@ -204,9 +204,11 @@ test "a dirty drawing makes the thing that's left when just its specks are rubbe
     (0 <= x - left < width and 0 <= y - top < height) != rng.chance(dirt)
   }))
 
-  expected = in_sizes("blot", cropped(rubbed_clean(rows)), smallest, largest, Prop.all)
+  expected = supplied("blot", cropped(rubbed_clean(rows)))
   expect Thing("blot", as_text(rows)) == expected
   expect Thing("blot", as_pgm(rows)) == expected
+  patches = Set.of(slow_patches(rubbed_clean(rows)).values()).size
+  expect expected.sizes.all(shape => count_pieces(shape) <= patches)
 }
 
 test "a hundredth of the largest patch is kept, and anything less is a speck" {
@@ -339,4 +341,11 @@ test "the village's own things are only scaled" {
     crop = cropped(drawing.parse(files[i]))
     expect thing.sizes == scaled_only(crop, crop.longer_side() - 2, crop.longer_side() + 4)
   }
+}
+
+test "mending a large picture that's mostly thin lines is frugal too" {
+  (full, sides) = ("#".repeat(600) + "\n", "#" + ".".repeat(598) + "#\n")
+  box = (full.repeat(20) + (full + sides.repeat(2)).repeat(10)).repeat(12)
+  expect scaled_only(cropped(drawing.parse(box))).any(shape => count_pieces(shape) > 1)
+  check_frugal(box)
 }
