@@ -41,7 +41,7 @@
 - Rivals take the things in turn, starting with the reindeer, the spruce and the signpost. Supplied silhouettes replace those, and there can't be more of them than rivals.
 - Each village thing has a few props to choose from, and a supplied one has them all.
 - Each patch counts alone, however many specks there are, and light holes aren't filled. The built-in things keep all of their marks.
-- Once its specks are gone, a supplied silhouette is cropped, stood on the ground and scaled to between 1.1 and 2.3 m. A part that's thinner than 2 cm at that size is thickened to 4 cm, but a silhouette with nothing thicker is refused. A text mark is square, and `X`, `x`, `*` and `@` are dark too.
+- Once its specks are gone, a supplied silhouette is cropped, stood on the ground and scaled to between 1.1 and 2.3 m. README.md says what becomes of thin parts. A text mark is square, and `X`, `x`, `*` and `@` are dark too.
 - Where scaling leaves a patch in pieces, each drawn line between them is put back, in the cells that it overlaps. A size at which no patch is in pieces is left alone. A cell with two patches in it belongs to the one with more marks there, so a line that only comes near another patch isn't joined to it.
 - There are at most 12 rivals, each with a color and a friend of their own.
 - Sheets are lettered in ASCII capitals. Any other character of a silhouette's name is shown as `?`.

@@ -32,6 +32,11 @@ The first run takes about 40 seconds on four cores, and writes about 250 MB. It 
 
 Specks are ignored. A patch is a group of dark marks or pixels that are joined by their sides or corners, and one with fewer than a hundredth as many marks as the largest patch is a speck. That can't always tell dirt from drawing: a tiny detail is lost unless it's joined on, and a large blot is kept. Each patch that's left stays in one piece when it's scaled, joined along the lines that you drew.
 
+Some limits to know of:
+- A pixel is dark only if its gray level, or the average of its red, green and blue, is under half of the picture's maximum. The paper's color isn't considered, so orange counts as light, and dim gray paper as dark.
+- A shape is scaled to between 1.1 and 2.3 m, in cells of 4 cm. A thin part may come out 4 or 8 cm thick, depending on where it falls.
+- A silhouette with nothing thicker than about 2 cm is refused as too thin, but that's only approximate. A straight hairline may be accepted, and lines of 3 cm may be refused.
+
 It exits with 1 for a silhouette that it can't use, 2 for a wrong option and 3 if it can't save or delete, or if something is in its way:
 - A sheet would replace one of your silhouettes.
 - FOLDER/sprites is a file, or a link that doesn't lead to a folder inside FOLDER. To use another disk, move or link the whole of FOLDER.
@@ -92,7 +97,7 @@ With the first two, you get the sheet again to within 3 levels, except in pixels
 - Shadows fall just where the solids block the sun, and the judged shadow is the drawn one, cell for cell, on the wall and on the ground. That goes for the wobble's first frame in each row of a wall sheet too.
 - The layers add up to their sheet. The matte and the shadow agree with a slow model, and no ground or wall gets into the body.
 - `--wall` and `--layers` change neither the ranking nor any other picture.
-- `--clean` changes neither the ranking nor any file that the run saves, and follows no link inside FOLDER.
+- `--clean` changes neither the ranking nor any file that the run saves, and changes nothing behind a link inside FOLDER. It keeps just the links that a silhouette's path needs.
 - Every drawn piece keeps its size and its place on the body, through each action and from each direction. No prop vanishes at a small `--scale`, from a sheet or its matte.
 - Every action moves, at each number of frames from 3 to 24.
 - Loops join, and planted feet stay put, also when a sheet is played by its guide.
