@@ -147,7 +147,7 @@ fn check_file(
   // A link to a silhouette that's elsewhere does no harm if it's deleted first. What can't be
   // looked at is left to the checks that follow.
   is_silhouette = {
-    is_harmless = not io.is_within(file.any_links(), folder) and is_deleted(folder, name)
+    is_harmless = is_deleted(folder, name) and not io.is_within(file.any_links(), folder)
     not is_harmless and is_one_of(file, inputs)
   } catch _ {
     return
