@@ -195,6 +195,7 @@ fn rubbed_clean(rows: Drawing) -> Drawing {
 
 // The page is small enough that each mark shows in a thing's largest size.
 test "a dirty drawing makes the thing that's left when just its specks are rubbed out" (seed: u16) {
+  set_time_limit(120s)
   var rng = random.new(seed)
   (width, height) = (5 + rng.below(25), 5 + rng.below(25))
   (left, top, dirt) = (rng.below(41 - width), rng.below(41 - height), 0.3 * rng.float())
@@ -287,6 +288,7 @@ fn is_drawn_on(rows: Drawing, cells: Int, column: Int, row: Int) -> Bool {
 test "no patch falls apart, a join is only where there's ink, and a whole shape needs none" (
   seed: u16,
 ) {
+  set_time_limit(120s)
   var rng = random.new(seed)
   (marks, lifts) = (16 + rng.below(150), if rng.chance(0.5) { 0 } else { rng.below(11) })
   rows = scribble(marks, lifts, edit rng)

@@ -42,7 +42,18 @@ expect_refusal "sprites.* is a link" --clean
 
 rm out/sprites
 echo "a file" > out/sprites
+row='..........#####'
+{ for _ in $(seq 19); do echo "$row"; done; echo "$row#"; } > out/post.ppm
 expect_refusal "sprites.* isn't a folder" --clean
+
+# That left the drawing, and so does a run that's given it.
+post="1. Sunna the fidget: post, all alone, caught at 01:57"
+"$PROGRAM" other $small --effort 2 --silhouette out/post.ppm > said
+echo "$post" | diff - said
+rm out/sprites out/results.ppm out/village.ppm
+mv out/sunna.ppm out/old.ppm
+"$PROGRAM" out $small --effort 2 --clean --silhouette out/post.ppm > said
+printf 'Old pictures deleted: 1\n%s\n' "$post" | diff - said
 
 # Each kind of obstacle takes the place of each file that a real run saves.
 "$PROGRAM" earlier $small --effort 1 --wall caught --layers > said

@@ -31,6 +31,12 @@ attempt out post.txt "post, all alone, caught at 00:00"
 } > post.txt
 attempt out post.txt "post, all alone, caught at 01:14"
 
+# Two patches that are drawn apart stay apart.
+wide='####################'
+{ repeat 20 "$wide"; repeat 10 ....................; repeat 50 "$wide"; } > apart.txt
+"$PROGRAM" out --silhouette apart.txt --gang 1 --effort 1 --frames 3 --directions 1 --scale 8 > said
+echo "1. Sunna the fidget: apart, all alone, caught at 01:30" | diff - said
+
 # A picture loses its specks too.
 cat > cat.pbm << END
 P1
