@@ -1,12 +1,13 @@
 // Deletes the pictures that are in a folder before a run.
 import file_details
 import io
+import ./destination { Destination, Slot, sprites_name }
 import ./route
-import ./source { FileId, Source }
+import ./source { FileId }
 
 // A silhouette needs its file, and every link on the way to it.
-fn ids_of(silhouettes: [Source]) -> List<FileId> {
-  silhouettes.flat_map(silhouette => {
+fn spared_ids(out: Destination) -> List<FileId> {
+  out.silhouettes.flat_map(silhouette => {
     silhouette.files() + route.links(silhouette.path).map(link => link.id)
   })
 }
@@ -43,33 +44,26 @@ fn delete_in(folder: io.Folder, spared: [FileId]) -> Int {
 // A subfolder is only cleaned if it's really there, and not behind a link.
 pub fn enters(subfolder: Path) -> Bool { file_details.metadata(subfolder, false)?.kind == :folder }
 
-// Deletes the pictures that are directly in a folder or in one subfolder of it, apart from the
-// silhouettes, and returns how many it deleted. It follows no link that's inside the folder.
-pub fn delete_pictures(path: Path, subfolder: Str, silhouettes: [Source]) -> Int {
+// Deletes the pictures that are directly in FOLDER or its sprites/, apart from the silhouettes, and
+// returns how many it deleted. It follows no link that's inside FOLDER.
+pub fn delete_pictures(out: Destination) -> Int {
   // Every deletion is counted, and none of them failed.
   claim if succeeds {
     result == io.Folder.remove.calls.size and io.Folder.remove never failed
   }
 
-  spared = ids_of(silhouettes)
-  folder = io.Folder.open_to_edit(path)
-  has_subfolder = enters("{path}/{subfolder}")
-  below = if has_subfolder { delete_in(folder.subfolder(subfolder), spared) } else { 0 }
+  spared = spared_ids(out)
+  folder = io.Folder.open_to_edit(out.folder)
+  below = if enters(out.sprites()) { delete_in(folder.subfolder(sprites_name), spared) } else { 0 }
   below + delete_in(folder, spared)
 }
 
-// Says whether `delete_pictures` would delete this name from `place`, which may be any folder.
-pub fn would_delete(
-  path: Path,
-  subfolder: Str,
-  silhouettes: [Source],
-  place: Path,
-  name: Str,
-) -> Bool {
-  below: Path = "{path}/{subfolder}"
-  is_cleaned = io.is_same_file(place, path) or (enters(below) and io.is_same_file(place, below))
+// Says whether `delete_pictures` would delete this name, which may be in any folder.
+pub fn would_delete(out: Destination, slot: Slot) -> Bool {
+  is_cleaned = io.is_same_file(slot.folder, out.folder)
+    or (enters(out.sprites()) and io.is_same_file(slot.folder, out.sprites()))
   is_cleaned
-    and is_picture(name)
-    and io.Folder.open_to_read(place).stat(name) is some(stat)
-    and not stays(stat, ids_of(silhouettes))
+    and is_picture(slot.name)
+    and io.Folder.open_to_read(slot.folder).stat(slot.name) is some(stat)
+    and not stays(stat, spared_ids(out))
 }

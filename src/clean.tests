@@ -1,11 +1,16 @@
 import file_details { make_symlink }
 import random
 import system { FakeDisk }
+import ./source { Source }
 
 with Fs, Disk, FileInfo, FileControl = FakeDisk.new()
 
 fn put(files: [Text]) {
   for file in files { Fs.files[file] = copy file.bytes }
+}
+
+fn sparing(silhouettes: [Path]) -> Destination {
+  Destination { folder: "out", silhouettes: silhouettes.map(path => Source(path)) }
 }
 
 fn is_intact(file: Str) -> Bool { Fs.files.get(file)?.utf8_lossy() == file }
@@ -24,10 +29,10 @@ test "a file goes just when its name ends in .ppm and it's directly in one of th
   io.make_folders("out/empty.ppm")
   io.make_folders("out/sprites/empty.ppm")
 
-  expect delete_pictures("out", "sprites", []) == doomed.size
+  expect delete_pictures(sparing([])) == doomed.size
   expect Fs.files.size == kept.size and kept.all(file => is_intact(file))
   expect Fs.is_folder("out/empty.ppm") and Fs.is_folder("out/sprites/empty.ppm")
-  expect delete_pictures("out", "sprites", []) == 0
+  expect delete_pictures(sparing([])) == 0
 }
 
 test "a link is deleted itself, wherever it leads" {
@@ -40,7 +45,7 @@ test "a link is deleted itself, wherever it leads" {
   make_symlink("loop.ppm", "out/loop.ppm")
   make_symlink("/here/far.ppm", "out/shortcut")
 
-  expect delete_pictures("out", "sprites", []) == 5
+  expect delete_pictures(sparing([])) == 5
   expect io.list_names("out") == ["notes.txt", "shortcut"]
   expect kept.all(file => is_intact(file))
 }
@@ -55,14 +60,14 @@ test "nothing is deleted behind a link that's in the subfolder's place" {
     else => put(["out/sprites"])
   }
 
-  expect delete_pictures("out", "sprites", []) == 1
+  expect delete_pictures(sparing([])) == 1
   expect io.list_names("out") == ["album", "sprites"] and kept.all(file => is_intact(file))
 }
 
 test "a picture that can't be deleted is named" {
   put(["out/a.ppm", "out/sprites/b.ppm"])
   file_details.chmod("out/sprites", 0o555)
-  expect delete_pictures("out", "sprites", []) fails io.Error {
+  expect delete_pictures(sparing([])) fails io.Error {
     path: "out/sprites/b.ppm",
     reason: :denied,
     ..,
@@ -74,14 +79,14 @@ test "a picture that can't be deleted is named" {
 test "a file of another kind isn't in the way, even if it can't be looked at" {
   put(["out/a.ppm", "out/private.txt"])
   Fs.denied = ["out/private.txt"]
-  expect delete_pictures("out", "sprites", []) == 1
+  expect delete_pictures(sparing([])) == 1
 }
 
 test "a link in the middle of the way to a silhouette stays" {
   put(["out/real.ppm"])
   make_symlink("real.ppm", "out/mid.ppm")
   make_symlink("mid.ppm", "out/top.ppm")
-  expect delete_pictures("out", "sprites", [Source("out/top.ppm")]) == 0
+  expect delete_pictures(sparing(["out/top.ppm"])) == 0
   expect io.read_text("out/top.ppm") == "out/real.ppm"
 }
 
@@ -138,13 +143,13 @@ test "a picture stays just if a silhouette can't be reached without it" (seed: u
       and not is_needed(name, paths)
   })
 
-  sources = paths.map(path => Source(path))
+  out = sparing(paths)
   for file in names {
     (place, some(name)) = file.cut_last('/') else panic("it's in a folder")
-    expect would_delete("out", "sprites", sources, system.any_path(place), name) == doomed.has(file)
+    expect would_delete(out, Slot { folder: system.any_path(place), name }) == doomed.has(file)
   }
 
-  expect delete_pictures("out", "sprites", sources) == doomed.size
+  expect delete_pictures(out) == doomed.size
   expect paths.map(path => io.read_text(path)) == drawings
   expect names.filter(name => file_details.metadata(system.any_path(name), false) is none) == doomed
 }

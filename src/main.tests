@@ -180,7 +180,7 @@ test "each wall sheet follows its grid in the guide, and only it has a foot and 
     with Fs, Disk, FileInfo, FileControl = FakeDisk.new() {
   entry = samples.found(0)
   layout = Layout { frames: 3, directions: 2, scale: 8, wall_times: [:caught, :at(0), :at(0)] }
-  save_sprites("sprites", [entry], layout, [])
+  save_sprites(Destination { folder: "." }, [entry], layout)
   check_guides(name => Fs.files.get("sprites/{name}"))
   saved = Fs.files["sprites/sheets.json"].utf8_lossy()
   name = entry.rival.child.name.lower_ascii()
@@ -211,7 +211,7 @@ test "each sheet is saved and then its layers, and the check goes through just t
     Action.all.flat_map(action => endings.map(ending => "{name}-{action.name}{ending}.ppm"))
   expect Action.all.flat_map(action => sprites.file_names(entry.rival, action, layout)) == expected
 
-  save_sprites("sprites", [entry], layout, [])
+  save_sprites(Destination { folder: "." }, [entry], layout)
   expect Fs.files.keys().filter(file => file.ends_with(".ppm"))
     == expected.map(file => "sprites/{file}")
   check_guides(file => Fs.files.get("sprites/{file}"))
@@ -221,7 +221,8 @@ test "each sheet is saved and then its layers, and the check goes through just t
 }
 
 fn save_small_sprites(frames: FrameCount) {
-  save_sprites("sprites", [samples.entry(0)], Layout { frames, directions: 1, scale: 8 }, [])
+  layout = Layout { frames, directions: 1, scale: 8 }
+  save_sprites(Destination { folder: "." }, [samples.entry(0)], layout)
 }
 
 test "a run that stops partway leaves no guide to sheets that it has replaced"
@@ -298,7 +299,7 @@ test "whichever change to the disk fails during --clean, the guide fits the shee
   save_small_sprites(3)
   change = each(0..16)
   Fs.failing_changes = [change]
-  clean_folder(".", []) catch _ {}
+  clean_folder(Destination { folder: "." }) catch _ {}
   check_guides(name => Fs.files.get("sprites/{name}"))
 
   // By the last choice, there's no change left to fail.
@@ -309,7 +310,7 @@ test "--clean makes room on a full disk, and then empties the guide"
     with Fs, Disk, FileInfo, FileControl = FakeDisk.new(), Stdout = FakeStdout.new() {
   save_small_sprites(3)
   Fs.free_bytes = 0
-  clean_folder(".", [])
+  clean_folder(Destination { folder: "." })
   expect Fs.files.keys() == ["sprites/sheets.json"]
   expect Fs.files["sprites/sheets.json"].utf8_lossy() == "[]\n"
 }
@@ -318,13 +319,16 @@ test "in a locked folder, the picture is named and not the guide"
     with Fs, Disk, FileInfo, FileControl = FakeDisk.new(), Stdout = FakeStdout.new() {
   for name in ["old.ppm", "sheets.json"] { Fs.write_file("out/sprites/{name}", "#") }
   file_details.chmod("out/sprites", 0o555)
-  expect clean_folder("out", []) fails io.Error { path: "out/sprites/old.ppm", .. }
+  expect clean_folder(Destination { folder: "out" }) fails io.Error {
+    path: "out/sprites/old.ppm",
+    ..,
+  }
 }
 
 test "--clean makes no guide where there was none"
     with Fs, Disk, FileInfo, FileControl = FakeDisk.new(), Stdout = FakeStdout.new() {
   Fs.write_file("out/sprites/old.ppm", "#")
-  clean_folder("out", [])
+  clean_folder(Destination { folder: "out" })
   expect Fs.files.is_empty()
 }
 
@@ -332,7 +336,7 @@ test "--clean leaves the guide that's behind a link"
     with Fs, Disk, FileInfo, FileControl = FakeDisk.new(), Stdout = FakeStdout.new() {
   Fs.write_file("out/keep/sheets.json", "the guide")
   file_details.make_symlink("keep", "out/sprites")
-  clean_folder("out", [])
+  clean_folder(Destination { folder: "out" })
   expect io.read_text("out/keep/sheets.json") == "the guide"
 }
 
@@ -359,6 +363,12 @@ test "wherever links lead, --clean changes only what's really in FOLDER and its 
 
   // The guide is tried a second time if there's no room for it at first.
   Fs.free_bytes = each(0, 1000)
-  clean_folder("out", []) catch io.Error { path: "out/sprites/sheets.json", .. } {}  // It's a link.
+
+  // It's a link.
+  clean_folder(Destination { folder: "out" }) catch io.Error {
+    path: "out/sprites/sheets.json",
+    ..,
+  } {}
+
   expect Fs.files == expected
 }

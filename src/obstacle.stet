@@ -1,43 +1,64 @@
-// Refuses a run for what's on the disk where it has to save. Each check is given a function that
-// says whether the run will first delete a name from a folder.
+// Refuses a run for what's on the disk where it has to save.
 import error
 import file_details
 import io
+import ./clean
+import ./destination { Destination, Slot }
 import ./route
 
-fn refusal(obstacle: Path, problem: LogLine) -> error.Error {
-  error.other("{obstacle} {problem}, so move it or use another folder")
+fn refusal(problem: LogLine) -> error.Error {
+  error.other("{problem}, so move it or use another folder")
 }
 
-// Only a file can be saved over.
-pub fn check_name(folder: Path, name: Str, is_deleted: fn(Path, Str) -> Bool fails io.Error) {
-  path: Path = "{folder}/{name}"
-  found = file_details.metadata(path, false) else return
-  if found.kind is :file or is_deleted(folder, name) { return }
-  fail refusal(path, match found.kind {
-    :folder => "is a folder where this run has to save a file"
-    :link => "is a link where this run has to save a file"
-    else => "is a pipe, a socket or a device where this run has to save a file"
-  })
+pub fn silhouette_refusal(file: Slot) -> error.Error {
+  refusal("saving {file.name} would replace a silhouette")
 }
 
-// The subfolder may be missing. If it's a link, that has to work after the deleting too.
-pub fn check_subfolder(
-  folder: Path,
-  subfolder: Path,
-  is_deleted: fn(Path, Str) -> Bool fails io.Error,
-) {
-  match file_details.metadata(subfolder, false)?.kind {
+// Fails at the first of a run's files that's a silhouette, or else at anything that's in the way.
+pub fn check(out: Destination, files: [Slot], will_clean: Bool) {
+  claim if succeeds { Destination.is_silhouette never returned true }
+
+  if io.stat(out.folder)?.kind != :folder { return }
+  site = Site { out, will_clean }
+  for file in files { site.check_for_silhouette(file) }
+  site.check_sprites_folder()
+  for file in files { site.check_kind(file) }
+}
+
+// The destination as the run will find it when it comes to save, which is after any cleaning.
+type Site { out: read Destination, will_clean: Bool }
+
+fn Site.is_deleted(self, slot: Slot) -> Bool { @will_clean and clean.would_delete(@out, slot) }
+
+// Such a link is gone before the run saves, so it doesn't matter what it leads to.
+fn Site.is_deleted_link_to_elsewhere(self, file: Slot) -> Bool {
+  @is_deleted(file) and not io.is_within(file.path().any_links(), file.folder)
+}
+
+fn Site.leads_to_silhouette(self, file: Slot) -> Bool {
+  not @is_deleted_link_to_elsewhere(file) and @out.is_silhouette(file.path())
+}
+
+fn Site.check_for_silhouette(self, file: Slot) {
+  // If a name can't be followed, as in a loop of links, the later checks say what's wrong with it.
+  is_silhouette = @leads_to_silhouette(file) catch io.Error(_) { false }
+  if is_silhouette { fail silhouette_refusal(file) }
+}
+
+// It may be missing. If it's a link, that has to work after the deleting too.
+fn Site.check_sprites_folder(self) {
+  (folder, sprites) = (@out.folder, @out.sprites())
+  match file_details.metadata(sprites, false)?.kind {
     none | some(:folder) => {}
-    some(:link) => if not leads_inside(subfolder, folder) {
-      fail refusal(subfolder, "is a link that doesn't lead to a folder inside {folder}")
+    some(:link) => if not leads_inside(sprites, folder) {
+      fail refusal("{sprites} is a link that doesn't lead to a folder inside {folder}")
     }
-    else => fail refusal(subfolder, "isn't a folder, and this run has to save its sheets there")
+    else => fail refusal("{sprites} isn't a folder, and this run has to save its sheets there")
   }
 
-  for link in route.links(subfolder) {
-    if is_deleted(link.folder, link.name) {
-      fail refusal(link.path(), "is a link on the way to {subfolder} that --clean would delete")
+  for link in route.links(sprites) {
+    if @is_deleted(link.slot) {
+      fail refusal("{link.slot.path()} is a link on the way to {sprites} that --clean would delete")
     }
   }
 }
@@ -45,4 +66,17 @@ pub fn check_subfolder(
 fn leads_inside(link: Path, folder: Path) -> Bool {
   target = io.stat(link) catch io.Error { reason: :invalid, .. } { none }  // The links form a loop.
   target?.kind == :folder and io.is_within(link, folder) and not io.is_same_file(link, folder)
+}
+
+// Only a file can be saved over.
+fn Site.check_kind(self, file: Slot) {
+  found = file_details.metadata(file.path(), false) else return
+  if found.kind is :file or @is_deleted(file) { return }
+  kind: LogLine = match found.kind {
+    :folder => "a folder"
+    :link => "a link"
+    else => "a pipe, a socket or a device"
+  }
+
+  fail refusal("{file.path()} is {kind} where this run has to save a file")
 }

@@ -2,14 +2,13 @@
 import file_details
 import io
 import system
+import ./destination { Slot }
 import ./source { FileId }
 
 // No system follows more links than this in one path.
 const max_links = 64
 
-pub data Link { folder: Path, name: Text, id: FileId }
-
-pub fn Link.path(self) -> Path { "{@folder}/{@name}" }
+pub data Link { slot: Slot, id: FileId }
 
 fn names_from_last(path: Str) -> List<Text> {
   path.split('/').filter(name => name is not "" | ".").reversed().map(name => "{name}")
@@ -31,7 +30,8 @@ pub fn links(path: Path) -> List<Link> {
     }
 
     folder = system.any_path(if behind.is_empty() { "/" } else { behind })
-    found.push(Link { folder, name, id: FileId { device: file.device, inode: file.inode } })
+    id = FileId { device: file.device, inode: file.inode }
+    found.push(Link { slot: Slot { folder, name }, id })
 
     // Links in /proc, where /dev/stdin leads, can't be read. They stand for a file that's open.
     target = file_details.link_target(here) catch io.Error { reason: :denied, .. } { break }
