@@ -1,9 +1,25 @@
-// Deletes the pictures that are in a folder before a run.
+// Carries out --clean, which deletes the old pictures before a run and empties their guide.
 import file_details
 import io
 import ./destination { Destination, Slot, sprites_name }
 import ./route
+import ./saving
 import ./source { FileId }
+
+pub fn run(out: Destination) {
+  // The guide mustn't outlast its sheets, but on a full disk they have to make room for it first.
+  var is_guide_left = false
+  empty_old_guide(out) catch _ { is_guide_left = true }
+
+  count = delete_pictures(out)
+  Console.print("Old pictures deleted: {count}")
+  _ = Stdout.flush()  // The search may take minutes, and be interrupted.
+  if is_guide_left { empty_old_guide(out) }
+}
+
+fn empty_old_guide(out: Destination) {
+  if enters(out.sprites()) and io.exists(out.guide().path()) { saving.save_guides(out, []) }
+}
 
 // A silhouette needs its file, and every link on the way to it.
 fn spared_ids(out: Destination) -> List<FileId> {
@@ -42,11 +58,11 @@ fn delete_in(folder: io.Folder, spared: [FileId]) -> Int {
 }
 
 // A subfolder is only cleaned if it's really there, and not behind a link.
-pub fn enters(subfolder: Path) -> Bool { file_details.metadata(subfolder, false)?.kind == :folder }
+fn enters(subfolder: Path) -> Bool { file_details.metadata(subfolder, false)?.kind == :folder }
 
 // Deletes the pictures that are directly in FOLDER or its sprites/, apart from the silhouettes, and
 // returns how many it deleted. It follows no link that's inside FOLDER.
-pub fn delete_pictures(out: Destination) -> Int {
+fn delete_pictures(out: Destination) -> Int {
   // Every deletion is counted, and none of them failed.
   claim if succeeds {
     result == io.Folder.remove.calls.size and io.Folder.remove never failed

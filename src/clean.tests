@@ -1,9 +1,10 @@
 import file_details { make_symlink }
 import random
-import system { FakeDisk }
+import system { FakeDisk, FakeStdout }
+import ./saved { check_guides, save_small_sprites }
 import ./source { Source }
 
-with Fs, Disk, FileInfo, FileControl = FakeDisk.new()
+with Fs, Disk, FileInfo, FileControl = FakeDisk.new(), Stdout = FakeStdout.new()
 
 fn put(files: [Text]) {
   for file in files { Fs.files[file] = copy file.bytes }
@@ -152,4 +153,72 @@ test "a picture stays just if a silhouette can't be reached without it" (seed: u
   expect delete_pictures(out) == doomed.size
   expect paths.map(path => io.read_text(path)) == drawings
   expect names.filter(name => file_details.metadata(system.any_path(name), false) is none) == doomed
+}
+
+test "whichever change to the disk fails during --clean, the guide fits the sheets" {
+  set_time_limit(120s)
+  save_small_sprites(3)
+  change = each(0..16)
+  Fs.failing_changes = [change]
+  run(Destination { folder: "." }) catch _ {}
+  check_guides(name => Fs.files.get("sprites/{name}"))
+
+  // By the last choice, there's no change left to fail.
+  if change == 15 { expect not Fs.failing_changes.is_empty() }
+}
+
+test "--clean makes room on a full disk, and then empties the guide" {
+  save_small_sprites(3)
+  Fs.free_bytes = 0
+  run(Destination { folder: "." })
+  expect Fs.files.keys() == ["sprites/sheets.json"]
+  expect Fs.files["sprites/sheets.json"].utf8_lossy() == "[]\n"
+}
+
+test "in a locked folder, the picture is named and not the guide" {
+  for name in ["old.ppm", "sheets.json"] { Fs.write_file("out/sprites/{name}", "#") }
+  file_details.chmod("out/sprites", 0o555)
+  expect run(sparing([])) fails io.Error { path: "out/sprites/old.ppm", .. }
+}
+
+test "--clean makes no guide where there was none" {
+  Fs.write_file("out/sprites/old.ppm", "#")
+  run(sparing([]))
+  expect Fs.files.is_empty()
+}
+
+test "--clean leaves the guide that's behind a link" {
+  Fs.write_file("out/keep/sheets.json", "the guide")
+  make_symlink("keep", "out/sprites")
+  run(sparing([]))
+  expect io.read_text("out/keep/sheets.json") == "the guide"
+}
+
+test "wherever links lead, --clean changes only what's really in FOLDER and its sprites/" {
+  for folder in ["out", "out/keep", "out/keep/sprites", "far"] {
+    for name in ["old.ppm", "sheets.json"] { Fs.write_file("{folder}/{name}", name) }
+  }
+
+  make_symlink("keep", "out/hop")
+  target = each("keep", "keep/sprites", "hop", "/here/out/keep", "../out/keep", "../far", ".")
+  if each(false, true) {
+    make_symlink(system.any_path(target), "out/sprites")
+  } else {
+    io.make_folders("out/sprites")
+    for name in ["old.ppm", "sheets.json"] {
+      beyond = if target.starts_with("/") { target } else { "../{target}" }
+      make_symlink(system.any_path("{beyond}/{name}"), "out/sprites/{name}")
+    }
+  }
+
+  var expected = copy Fs.files
+  expected.retain((file, _) => file != "out/old.ppm")
+
+  // The guide is tried a second time if there's no room for it at first.
+  Fs.free_bytes = each(0, 1000)
+
+  // It's a link.
+  run(sparing([])) catch io.Error { path: "out/sprites/sheets.json", .. } {}
+
+  expect Fs.files == expected
 }

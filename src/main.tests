@@ -1,8 +1,6 @@
 // These tests run the real main on a simulated machine.
-import file_details
-import system { FakeDisk, FakeStdout }
 import server/scenarios { CommandResult, main_host, read_file_bytes, run_command, write_file }
-import ./samples
+import ./saved
 
 fn with_tool(scene: fn()) {
   scenarios.run(main, autostart: false, files: [("taken", "")], scene)
@@ -59,33 +57,13 @@ test "the rivals attempt a silhouette that's supplied" with scenarios {
     expect run.stdout.count(": flag pole, ") == 2
     expect read_file_bytes("night/sprites/sheets.json")?.utf8_lossy().count(".ppm") == 2 * 7
     expect read_file_bytes("night/results.ppm") is some(sheet) and sheet.starts_with("P6\n")
-    check_guides(name => read_file_bytes("night/sprites/{name}"))
+    saved.check_guides(name => read_file_bytes("night/sprites/{name}"))
 
     // The winner's sheet is the one that the options ask for.
     cast = contest.hold(gang.gather(1, 2), [Thing("flag pole", flag_pole)], 1, 1)
     sprint = sprites.sheet(cast[0], :sprint, Layout { frames: 3, directions: 1, scale: 8 })
     expect read_file_bytes("night/sprites/{sprint.guide.file}") == sprint.picture.to_ppm()
   })
-}
-
-fn files_of(guide: sprites.Guide) -> List<Text> {
-  [guide.file] + [guide.matte, guide.body, guide.shadow].filter_map(name => name)
-}
-
-// The saved guide has to describe the saved sheets.
-fn check_guides(read_saved: fn(Str) -> List<u8>?) {
-  saved = read_saved("sheets.json") else panic("there's no guide")
-  guides = json.decode<List<sprites.Guide>>(saved.utf8_lossy()) catch e { panic("{e}") }
-  expect Set.of(guides.map(guide => guide.file)).size == guides.size
-  for guide in guides {
-    rows = guide.rows?.size else guide.directions
-    header = "P6\n{guide.frames * guide.cell_width} {rows * guide.cell_height}\n"
-    for file in files_of(guide) {
-      expect read_saved(file) is some(sheet) and sheet.starts_with(header)
-    }
-
-    expect guide.step_after_frame.map(row => row.size) == List.filled(rows, guide.frames)
-  }
 }
 
 test "the rival who lasts longer is printed first, though they entered second" with scenarios {
@@ -176,72 +154,6 @@ test "between two rivals, it names the one who entered first" with scenarios {
   })
 }
 
-test "each wall sheet follows its grid in the guide, and only it has a foot and rows"
-    with Fs, Disk, FileInfo, FileControl = FakeDisk.new() {
-  entry = samples.found(0)
-  layout = Layout { frames: 3, directions: 2, scale: 8, wall_times: [:caught, :at(0), :at(0)] }
-  save_sprites(Destination { folder: "." }, [entry], layout)
-  check_guides(name => Fs.files.get("sprites/{name}"))
-  saved = Fs.files["sprites/sheets.json"].utf8_lossy()
-  name = entry.rival.child.name.lower_ascii()
-  expect json.decode<List<sprites.Guide>>(saved).map(guide => guide.file)
-    == Action.all.flat_map(action => ["{name}-{action.name}.ppm", "{name}-{action.name}-wall.ppm"])
-  expect saved.count(`"wall_foot"`) == 7 and saved.count(`"rows"`) == 7
-  expect saved.count(`"time": "02:59"`) == 7 and saved.count(`"caught": false`) == 3 * 7
-}
-
-test "each sheet is saved and then its layers, and the check goes through just those files in order"
-    with Fs, Disk, FileInfo, FileControl = FakeDisk.new() {
-  (entry, has_layers, has_wall) = (samples.found(0), each(false, true), each(false, true))
-  layout = Layout {
-    frames: 3,
-    directions: 1,
-    scale: 8,
-    wall_times: if has_wall { [:caught] } else { [] },
-    has_layers,
-  }
-
-  endings = [
-    "", "-matte", "-body", "-shadow", "-wall", "-wall-matte", "-wall-body", "-wall-shadow",
-  ].filter(
-    ending => (has_wall or not ending.contains("wall")) and (has_layers or ending is "" | "-wall")
-  )
-  name = entry.rival.child.name.lower_ascii()
-  expected =
-    Action.all.flat_map(action => endings.map(ending => "{name}-{action.name}{ending}.ppm"))
-  expect Action.all.flat_map(action => sprites.file_names(entry.rival, action, layout)) == expected
-
-  save_sprites(Destination { folder: "." }, [entry], layout)
-  expect Fs.files.keys().filter(file => file.ends_with(".ppm"))
-    == expected.map(file => "sprites/{file}")
-  check_guides(file => Fs.files.get("sprites/{file}"))
-  saved = Fs.files["sprites/sheets.json"].utf8_lossy()
-  expect json.decode<List<sprites.Guide>>(saved).flat_map(files_of) == expected
-  expect not saved.contains("null") and saved.contains(`"matte"`) == has_layers
-}
-
-fn save_small_sprites(frames: FrameCount) {
-  layout = Layout { frames, directions: 1, scale: 8 }
-  save_sprites(Destination { folder: "." }, [samples.entry(0)], layout)
-}
-
-test "a run that stops partway leaves no guide to sheets that it has replaced"
-    with Fs, Disk, FileInfo, FileControl = FakeDisk.new() {
-  save_small_sprites(3)
-  Fs.denied = ["sprites/{samples.entry(0).rival.child.name.lower_ascii()}-yawn.ppm"]
-  expect save_small_sprites(4) fails _
-  check_guides(name => Fs.files.get("sprites/{name}"))
-}
-
-test "whichever change to the disk fails, the guide fits the sheets"
-    with Fs, Disk, FileInfo, FileControl = FakeDisk.new() {
-  set_time_limit(120s)
-  save_small_sprites(3)
-  Fs.failing_changes = [each(0..Fs.changes_tried)]
-  save_small_sprites(4) catch _ {}
-  check_guides(name => Fs.files.get("sprites/{name}"))
-}
-
 const cleanly = "--gang 1 --effort 1 --frames 3 --directions 1 --scale 8 --clean"
 
 test "--help lists --clean" with scenarios {
@@ -291,84 +203,4 @@ test "a picture that can't be deleted stops the run with 3" with scenarios {
     expect run_command("out --clean --effort 1000")
       == CommandResult { exit_code: 3, stderr: "shadows: \"out/old.ppm\": access is denied\n" }
   })
-}
-
-test "whichever change to the disk fails during --clean, the guide fits the sheets"
-    with Fs, Disk, FileInfo, FileControl = FakeDisk.new(), Stdout = FakeStdout.new() {
-  set_time_limit(120s)
-  save_small_sprites(3)
-  change = each(0..16)
-  Fs.failing_changes = [change]
-  clean_folder(Destination { folder: "." }) catch _ {}
-  check_guides(name => Fs.files.get("sprites/{name}"))
-
-  // By the last choice, there's no change left to fail.
-  if change == 15 { expect not Fs.failing_changes.is_empty() }
-}
-
-test "--clean makes room on a full disk, and then empties the guide"
-    with Fs, Disk, FileInfo, FileControl = FakeDisk.new(), Stdout = FakeStdout.new() {
-  save_small_sprites(3)
-  Fs.free_bytes = 0
-  clean_folder(Destination { folder: "." })
-  expect Fs.files.keys() == ["sprites/sheets.json"]
-  expect Fs.files["sprites/sheets.json"].utf8_lossy() == "[]\n"
-}
-
-test "in a locked folder, the picture is named and not the guide"
-    with Fs, Disk, FileInfo, FileControl = FakeDisk.new(), Stdout = FakeStdout.new() {
-  for name in ["old.ppm", "sheets.json"] { Fs.write_file("out/sprites/{name}", "#") }
-  file_details.chmod("out/sprites", 0o555)
-  expect clean_folder(Destination { folder: "out" }) fails io.Error {
-    path: "out/sprites/old.ppm",
-    ..,
-  }
-}
-
-test "--clean makes no guide where there was none"
-    with Fs, Disk, FileInfo, FileControl = FakeDisk.new(), Stdout = FakeStdout.new() {
-  Fs.write_file("out/sprites/old.ppm", "#")
-  clean_folder(Destination { folder: "out" })
-  expect Fs.files.is_empty()
-}
-
-test "--clean leaves the guide that's behind a link"
-    with Fs, Disk, FileInfo, FileControl = FakeDisk.new(), Stdout = FakeStdout.new() {
-  Fs.write_file("out/keep/sheets.json", "the guide")
-  file_details.make_symlink("keep", "out/sprites")
-  clean_folder(Destination { folder: "out" })
-  expect io.read_text("out/keep/sheets.json") == "the guide"
-}
-
-test "wherever links lead, --clean changes only what's really in FOLDER and its sprites/"
-    with Fs, Disk, FileInfo, FileControl = FakeDisk.new(), Stdout = FakeStdout.new() {
-  for folder in ["out", "out/keep", "out/keep/sprites", "far"] {
-    for name in ["old.ppm", "sheets.json"] { Fs.write_file("{folder}/{name}", name) }
-  }
-
-  file_details.make_symlink("keep", "out/hop")
-  target = each("keep", "keep/sprites", "hop", "/here/out/keep", "../out/keep", "../far", ".")
-  if each(false, true) {
-    file_details.make_symlink(system.any_path(target), "out/sprites")
-  } else {
-    io.make_folders("out/sprites")
-    for name in ["old.ppm", "sheets.json"] {
-      beyond = if target.starts_with("/") { target } else { "../{target}" }
-      file_details.make_symlink(system.any_path("{beyond}/{name}"), "out/sprites/{name}")
-    }
-  }
-
-  var expected = copy Fs.files
-  expected.retain((file, _) => file != "out/old.ppm")
-
-  // The guide is tried a second time if there's no room for it at first.
-  Fs.free_bytes = each(0, 1000)
-
-  // It's a link.
-  clean_folder(Destination { folder: "out" }) catch io.Error {
-    path: "out/sprites/sheets.json",
-    ..,
-  } {}
-
-  expect Fs.files == expected
 }
