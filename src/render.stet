@@ -233,11 +233,6 @@ fn develop(view: View, pixel_at: pure fn(Int, Int) -> Pixel) -> Picture {
 // color, and `shadow` is how much of the backdrop they shade, even where they also hide it.
 pub data Layers { matte: Picture, body: Picture, shadow: Picture }
 
-pub fn Layers.new(width: Size, height: Size) -> Layers {
-  blank = Picture(width, height, color(0))
-  Layers { matte: blank, body: blank, shadow: blank }
-}
-
 pub fn Layers.paste(edit self, other: Layers, left: Size, top: Size) {
   @matte.paste(other.matte, left, top)
   @body.paste(other.body, left, top)

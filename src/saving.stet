@@ -66,7 +66,7 @@ pub fn save_sprites(out: Destination, entries: [Entry], layout: Layout) {
     for action in Action.all {
       guides.push(save_sheet(out, sprites.sheet(entry, action, layout)))
       if not layout.wall_times.is_empty() {
-        guides.push(save_sheet(out, sprites.wall_sheet(entry, action, layout)))
+        guides.push(save_sheet(out, sprites.sheet(entry, action, layout, :ground_and_wall)))
       }
     }
   }

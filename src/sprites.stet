@@ -86,9 +86,38 @@ pub fn file_names(rival: Rival, action: Action, layout: Layout) -> List<Text> {
 // One row of a sheet. It has the solids in each frame, and the directions of the sun and of travel.
 data Strip { cells: List<List<Solid>>, toward_sun: Vec, forward: Vec }
 
-pub fn sheet(entry: Entry, action: Action, layout: Layout) -> Sheet {
-  Layout { frames, directions, scale, .. } = layout
-  (scenes, toward_sun) = (action.frames(entry, frames), sun.direction(sun.bedtime))
+// All that differs between a grid and a wall sheet. The last three fields are for the guide.
+data Staging {
+  strips: List<Strip>,
+  view: View,
+  backdrop: Backdrop,
+  directions: Int,
+  wall_foot: List<Point>? = none,
+  rows: List<wall.Row>? = none,
+}
+
+// Makes a grid, or a wall sheet if the backdrop has a wall.
+pub fn sheet(entry: Entry, action: Action, layout: Layout, backdrop: Backdrop = :ground) -> Sheet {
+  scenes = action.frames(entry, layout.frames)
+  staging = match backdrop {
+    :ground => stage_grid(scenes, layout)
+    :ground_and_wall => stage_at_wall(entry, action, scenes, layout)
+  }
+
+  travels = scenes.map(scene => scene.travel) + [action.scene(entry, 1.0).travel]
+  [file, matte, body, shadow] = names_of(entry.rival, action, backdrop)
+  guide = staging.guide(file, action, travels)
+  if not layout.has_layers { return Sheet { picture: staging.photograph(), guide } }
+  pages = staging.layers()
+  Sheet {
+    picture: staging.photograph(),
+    guide: Guide { ..guide, matte, body, shadow },
+    layers: [(matte, pages.matte), (body, pages.body), (shadow, pages.shadow)],
+  }
+}
+
+fn stage_grid(scenes: [Scene], layout: Layout) -> Staging {
+  (directions, toward_sun) = (layout.directions, sun.direction(sun.bedtime))
   strips = List.filled_by(directions, row => Strip {
     cells: scenes.map(scene => turned(scene, row, directions)),
     toward_sun,
@@ -96,68 +125,75 @@ pub fn sheet(entry: Entry, action: Action, layout: Layout) -> Sheet {
   })
 
   solids = strips.flat_map(strip => strip.cells.flat_map(cell => cell))
-  view = Camera(camera_yaw, 24.0, F64(scale)).view_around(solids, toward_sun)
-  assembled(entry, action, scenes, strips, view, :ground, layout.has_layers)
+  view = Camera(camera_yaw, 24.0, F64(layout.scale)).view_around(solids, toward_sun)
+  Staging { strips, view, backdrop: :ground, directions }
 }
 
-pub fn wall_sheet(entry: Entry, action: Action, layout: Layout) -> Sheet {
+fn stage_at_wall(entry: Entry, action: Action, scenes: [Scene], layout: Layout) -> Staging {
   require not layout.wall_times.is_empty()
 
   minutes = layout.wall_times.map(time => time.minute(entry))
   suns = minutes.map(minute => sun.direction(minute))
-  scenes = action.frames(entry, layout.frames)
   cells =
     scenes.map(scene => scene.solids().map(piece => piece.moved(story.facing(action), origin)))
-  strips = suns.map(toward_sun => Strip { cells, toward_sun, forward: wall.along })
   view = wall.view_around(plate.lane_camera(F64(layout.scale)), cells.flat_map(cell => cell), suns)
-
-  var made = assembled(entry, action, scenes, strips, view, :ground_and_wall, layout.has_layers)
-  made.guide.directions = 1
-  made.guide.wall_foot = wall.foot(view)
-  made.guide.rows = minutes.map(minute => wall.Row(entry, minute))
-  made
+  Staging {
+    strips: suns.map(toward_sun => Strip { cells, toward_sun, forward: wall.along }),
+    view,
+    backdrop: :ground_and_wall,
+    directions: 1,
+    wall_foot: wall.foot(view),
+    rows: minutes.map(minute => wall.Row(entry, minute)),
+  }
 }
 
-fn assembled(
-  entry: Entry,
-  action: Action,
-  scenes: [Scene],
-  strips: [Strip],
-  view: View,
-  backdrop: Backdrop,
-  has_layers: Bool,
-) -> Sheet {
-  var page = Picture(scenes.size * view.width, strips.size * view.height, picture.color(0))
-  var layers: Layers? = if has_layers { Layers(page.width, page.height) } else { none }
-  for row, strip in strips {
+fn Staging.frames(self) -> Size { @strips[0].cells.size }
+
+fn Staging.blank_page(self) -> Picture {
+  Picture(@frames() * @view.width, @strips.size * @view.height, picture.color(0))
+}
+
+// Visits each cell's solids, the direction of its sun, and its left and top on the page.
+fn Staging.each_cell(self, visit: fn([Solid], Vec, Size, Size)) {
+  for row, strip in @strips {
     for column, cell in strip.cells {
-      (left, top) = (column * view.width, row * view.height)
-      page.paste(render.photograph(cell, strip.toward_sun, view, backdrop), left, top)
-      if edit layers is some(pages) {
-        pages.paste(render.layers(cell, strip.toward_sun, view, backdrop), left, top)
-      }
+      visit(cell, strip.toward_sun, column * @view.width, row * @view.height)
     }
   }
+}
 
-  travels = scenes.map(scene => scene.travel) + [action.scene(entry, 1.0).travel]
-  [file, matte, body, shadow] = names_of(entry.rival, action, backdrop)
-  guide = Guide {
+fn Staging.photograph(self) -> Picture {
+  var page = @blank_page()
+  @each_cell((solids, toward_sun, left, top) => {
+    page.paste(render.photograph(solids, toward_sun, @view, @backdrop), left, top)
+  })
+
+  page
+}
+
+fn Staging.layers(self) -> Layers {
+  var pages = Layers { matte: @blank_page(), body: @blank_page(), shadow: @blank_page() }
+  @each_cell((solids, toward_sun, left, top) => {
+    pages.paste(render.layers(solids, toward_sun, @view, @backdrop), left, top)
+  })
+
+  pages
+}
+
+// `travels` has how far the action has gone at each frame, and then at its end.
+fn Staging.guide(self, file: Str, action: Action, travels: [F64]) -> Guide {
+  Guide {
     file,
     loops: action.loops,
     milliseconds: action.milliseconds,
-    frames: scenes.size,
-    directions: strips.size,
-    cell_width: view.width,
-    cell_height: view.height,
-    anchor: view.anchor,
-    step_after_frame: strips.map(strip => steps(travels, view.camera.project(strip.forward))),
-  }
-
-  pages = take layers else return Sheet { picture: page, guide }
-  Sheet {
-    picture: page,
-    guide: Guide { ..guide, matte, body, shadow },
-    layers: [(matte, pages.matte), (body, pages.body), (shadow, pages.shadow)],
+    frames: @frames(),
+    directions: @directions,
+    cell_width: @view.width,
+    cell_height: @view.height,
+    anchor: @view.anchor,
+    step_after_frame: @strips.map(strip => steps(travels, @view.camera.project(strip.forward))),
+    wall_foot: @wall_foot,
+    rows: @rows,
   }
 }
 

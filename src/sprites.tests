@@ -177,6 +177,10 @@ test "a sprint moves on steadily through the join, and a skid ends at a stop" {
   expect (skid.sum(move => move.x) - 0.8 * 8.0).abs() < 0.005 and skid.last() == point(0, 0)
 }
 
+fn wall_sheet(entry: Entry, action: Action, layout: Layout) -> Sheet {
+  sheet(entry, action, layout, :ground_and_wall)
+}
+
 fn at_the_wall(minutes: [Int], frames: FrameCount, scale: Scale) -> Layout {
   Layout { frames, directions: 5, scale, wall_times: minutes.map(minute => wall.Time.at(minute)) }
 }
@@ -292,15 +296,11 @@ test "played by the guide, a wall sheet runs along the wall, and no planted foot
   expect checked > 0
 }
 
-fn sheet_at(backdrop: Backdrop, entry: Entry, action: Action, layout: Layout) -> Sheet {
-  if backdrop is :ground { sheet(entry, action, layout) } else { wall_sheet(entry, action, layout) }
-}
-
 test "layers change nothing of their sheet, and only add their names to its guide" {
   (entry, backdrop) = (samples.found(1), each(Backdrop.all))
   layout = Layout { frames: 3, directions: 2, scale: each(8, 50), wall_times: [:at(30)] }
-  plain = sheet_at(backdrop, entry, :skid, layout)
-  layered = sheet_at(backdrop, entry, :skid, Layout { ..layout, has_layers: true })
+  plain = sheet(entry, :skid, layout, backdrop)
+  layered = sheet(entry, :skid, Layout { ..layout, has_layers: true }, backdrop)
   expect plain.layers.is_empty() and layered.picture == plain.picture
 
   stem = plain.guide.file.trim_suffix(".ppm")
@@ -368,7 +368,7 @@ test "the shadow and then the body, laid over the bare ground and wall, give the
   }
 
   (body_edges, shadow_edges) =
-    check_layers(sheet_at(each(Backdrop.all), samples.found(number), action, layout))
+    check_layers(sheet(samples.found(number), action, layout, each(Backdrop.all)))
   expect body_edges > 20 and shadow_edges > 20
 }
 
