@@ -156,17 +156,21 @@ fn Studio.samples_needed(self) -> Int {
   (1.0 / (thinnest * @view.camera.scale)).ceil().to_int() else panic("a camera has a scale")
 }
 
-fn Studio.samples_across(self) -> Int { max(@samples_needed(), 4) }
+// What's at one point, or the average over a pixel. A photograph only needs `color`. For the layers
+// that's just the solids' color, so it's multiplied by `cover`.
+data Makeup { color: Color = color(0), cover: F64 = 0.0, shade: F64 = 0.0 }
+Makeup is vector
 
-// Returns one of `across * across` points that are spread evenly over a pixel.
-fn sample_spot(x: Int, y: Int, i: Int, across: Int) -> Point {
-  point(x, y) + (point(i % across, i / across) + 0.5) / F64(across)
-}
+fn middle_of(x: Int, y: Int) -> Point { point(x, y) + 0.5 }
 
-fn Studio.smooth_sample(self, x: Int, y: Int) -> Color {
-  across = @samples_across()
-  var total = color(0)
-  for i in 0..across * across { total = total + @sample(sample_spot(x, y, i, across)) }
+// Averages what's at points that are spread evenly over a pixel.
+fn Studio.close_look(self, x: Int, y: Int, look: fn(Point) -> Makeup) -> Makeup {
+  across = max(@samples_needed(), 4)
+  var total = Makeup {}
+  for i in 0..across * across {
+    total = total + look(point(x, y) + middle_of(i % across, i / across) / F64(across))
+  }
+
   total / F64(across * across)
 }
 
@@ -187,7 +191,7 @@ fn is_on_edge(draft: Picture, x: Int, y: Int) -> Bool {
 // Takes one sample in each pixel, if that finds every solid, so that only the edges need more.
 fn Studio.draft(self) -> Picture? {
   if @samples_needed() > 1 { return none }
-  develop(@view, (x, y) => @sample(point(x, y) + 0.5).pixel())
+  develop(@view, (x, y) => @sample(middle_of(x, y)).pixel())
 }
 
 // Returns 1 if the backdrop is in shadow at this point, even behind a solid, and otherwise 0.
@@ -200,23 +204,25 @@ fn Studio.shade(self, pixel: Point) -> F64 {
 // Late at night, a leg's shadow runs level across the ground to the wall, and is so thin that it
 // can lie between two rows of a draft.
 fn Studio.has_streak(self, x: Int, y: Int) -> Bool {
-  middle = point(x, y) + 0.5
+  middle = middle_of(x, y)
   if @backdrop is :ground or @backdrop_hit(@view.ray(middle)).normal != up { return false }
   0.0 < [-0.375, -0.125, 0.125, 0.375].sum(down => @shade(middle + vectors.vec2(0.0, down))) < 4.0
 }
 
-fn Studio.needs_close_look(self, draft: Picture, x: Int, y: Int) -> Bool {
-  is_on_edge(draft, x, y) or @has_streak(x, y)
+// Returns the draft's pixel if its one sample is enough, or none if it needs a close look. The
+// layers only add up to the photograph because both go by this.
+fn Studio.settled_pixel(self, draft: Picture?, x: Int, y: Int) -> Pixel? {
+  rough = try draft
+  if is_on_edge(rough, x, y) or @has_streak(x, y) { none } else { rough.at(x, y) }
 }
 
 // `sun` is the direction toward the sun.
 pub fn photograph(solids: [Solid], sun: Vec, view: View, backdrop: Backdrop = :ground) -> Picture {
   studio = Studio(solids, sun, view, backdrop)
-  draft = studio.draft() else return develop(view, (x, y) => studio.smooth_sample(x, y).pixel())
-  develop(view, (x, y) => if studio.needs_close_look(draft, x, y) {
-    studio.smooth_sample(x, y).pixel()
-  } else {
-    draft.at(x, y)
+  draft = studio.draft()
+  develop(view, (x, y) => {
+    studio.settled_pixel(draft, x, y)
+      else studio.close_look(x, y, spot => Makeup { color: studio.sample(spot) }).color.pixel()
   })
 }
 
@@ -239,46 +245,31 @@ pub fn Layers.paste(edit self, other: Layers, left: Size, top: Size) {
   @shadow.paste(other.shadow, left, top)
 }
 
-// What's at one point, or the average over a pixel. `body` is multiplied by `cover`.
-data Makeup { cover: F64 = 0.0, body: Color = color(0), shade: F64 = 0.0 }
-Makeup is vector
-
 fn Studio.makeup(self, pixel: Point) -> Makeup {
   shade = @shade(pixel)
   if @first_hit(@view.ray(pixel)).1 is none { return Makeup { shade } }
-  Makeup { cover: 1.0, body: @sample(pixel), shade }
+  Makeup { color: @sample(pixel), cover: 1.0, shade }
 }
 
-fn Studio.smooth_makeup(self, x: Int, y: Int) -> Makeup {
-  across = @samples_across()
-  var total = Makeup {}
-  for i in 0..across * across { total = total + @makeup(sample_spot(x, y, i, across)) }
-  total / F64(across * across)
-}
+fn Studio.pixel_makeup(self, draft: Picture?, x: Int, y: Int) -> Makeup {
+  if @settled_pixel(draft, x, y) is none { return @close_look(x, y, spot => @makeup(spot)) }
+  middle = @makeup(middle_of(x, y))
+  if middle.cover == 0.0 { return middle }
 
-// This looks at the very points that `photograph` does, so that the layers add up to its picture.
-fn Studio.pixel_makeup(self, x: Int, y: Int, draft: Picture?) -> Makeup {
-  if draft is some(rough) and not @needs_close_look(rough, x, y) {
-    middle = @makeup(point(x, y) + 0.5)
-    if middle.cover == 0.0 { return middle }
-
-    // The draft can't show the edge of a shadow that's behind a body.
-    return Makeup { ..middle, shade: @smooth_makeup(x, y).shade }
-  }
-
-  @smooth_makeup(x, y)
+  // The draft can't show the edge of a shadow that's behind a body.
+  Makeup { ..middle, shade: @close_look(x, y, spot => Makeup { shade: @shade(spot) }).shade }
 }
 
 fn gray(level: F64) -> Pixel { (color(0xffffff) * level).pixel() }
 
 fn Makeup.body_pixel(self) -> Pixel {
-  if @cover > 0.0 { (@body / @cover).pixel() } else { gray(0.0) }
+  if @cover > 0.0 { (@color / @cover).pixel() } else { gray(0.0) }
 }
 
 pub fn layers(solids: [Solid], sun: Vec, view: View, backdrop: Backdrop) -> Layers {
   (studio, width, height) = (Studio(solids, sun, view, backdrop), view.width, view.height)
   draft = studio.draft()
-  pixels = parallel.filled_by(width * height, i => studio.pixel_makeup(i % width, i / width, draft))
+  pixels = parallel.filled_by(width * height, i => studio.pixel_makeup(draft, i % width, i / width))
   Layers {
     matte: develop(view, (x, y) => gray(pixels[y * width + x].cover)),
     body: develop(view, (x, y) => pixels[y * width + x].body_pixel()),
