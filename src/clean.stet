@@ -18,7 +18,9 @@ pub fn run(out: Destination) {
 }
 
 fn empty_old_guide(out: Destination) {
-  if enters(out.sprites()) and io.exists(out.guide().path()) { saving.save_guides(out, []) }
+  if enters(out.sprites()) and io.exists(out.guide().path()) {
+    saving.save(out, out.guide(), saving.guide_text([]))
+  }
 }
 
 // A silhouette needs its file, and every link on the way to it.

@@ -10,6 +10,7 @@ import ./destination { Destination }
 import ./drawing
 import ./gang { GangSize }
 import ./obstacle
+import ./plan
 import ./results
 import ./saving
 import ./search { Effort }
@@ -92,11 +93,14 @@ fn make_everything(options: Options, things: [Thing], out: Destination) {
     has_layers: options.layers,
   }
 
-  obstacle.check(out, saving.files_to_save(out, rivals, layout), options.clean)
+  // The rivals aren't ranked yet, so their files are checked in the order that they entered.
+  files = plan.steps(out, rivals, layout).flat_map(step => step.files())
+  obstacle.check(out, files, options.clean)
   io.make_folders(out.folder)
   if options.clean { clean.run(out) }
   entries = contest.hold(rivals, things, options.effort, options.seed)
-  saving.save_all(out, entries, layout, options.seed)
+  steps = plan.steps(out, entries.map(entry => entry.rival), layout)
+  saving.carry_out(out, steps, entries, layout, options.seed)
   for line in results.summary(entries) { Console.print(printf.replace_control_chars(line)) }
 }
 

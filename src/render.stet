@@ -239,6 +239,8 @@ fn develop(view: View, pixel_at: pure fn(Int, Int) -> Pixel) -> Picture {
 // color, and `shadow` is how much of the backdrop they shade, even where they also hide it.
 pub data Layers { matte: Picture, body: Picture, shadow: Picture }
 
+pub type Layer = matte | body | shadow
+
 pub fn Layers.paste(edit self, other: Layers, left: Size, top: Size) {
   @matte.paste(other.matte, left, top)
   @body.paste(other.body, left, top)

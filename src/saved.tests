@@ -1,7 +1,9 @@
 // Helpers for the tests that look at a run's saved sprites.
 import json
 import ./action { FrameCount }
+import ./contest { Entry }
 import ./destination { Destination }
+import ./plan
 import ./samples
 import ./saving
 import ./sprites { Layout }
@@ -26,7 +28,12 @@ pub fn check_guides(read_saved: fn(Str) -> List<u8>?) {
   }
 }
 
+// Saves one rival's sprites in sprites/, without the slow pictures that come before them.
+pub fn save_sprites(entry: Entry, layout: Layout) {
+  out = Destination { folder: "." }
+  saving.carry_out(out, plan.sprite_steps(out, [entry.rival], layout), [entry], layout, 1)
+}
+
 pub fn save_small_sprites(frames: FrameCount) {
-  layout = Layout { frames, directions: 1, scale: 8 }
-  saving.save_sprites(Destination { folder: "." }, [samples.entry(0)], layout)
+  save_sprites(samples.entry(0), Layout { frames, directions: 1, scale: 8 })
 }

@@ -1,13 +1,14 @@
 import system { FakeDisk }
+import ./action { Action }
 import ./samples
-import ./saved { check_guides, files_of, save_small_sprites }
+import ./saved { check_guides, files_of, save_small_sprites, save_sprites }
 
 with Fs, Disk, FileInfo, FileControl = FakeDisk.new()
 
 test "each wall sheet follows its grid in the guide, and only it has a foot and rows" {
   entry = samples.found(0)
   layout = Layout { frames: 3, directions: 2, scale: 8, wall_times: [:caught, :at(0), :at(0)] }
-  save_sprites(Destination { folder: "." }, [entry], layout)
+  save_sprites(entry, layout)
   check_guides(name => Fs.files.get("sprites/{name}"))
   guide_text = Fs.files["sprites/sheets.json"].utf8_lossy()
   name = entry.rival.child.name.lower_ascii()
@@ -35,15 +36,29 @@ test "each sheet is saved and then its layers, and the check goes through just t
   name = entry.rival.child.name.lower_ascii()
   expected =
     Action.all.flat_map(action => endings.map(ending => "{name}-{action.name}{ending}.ppm"))
-  expect Action.all.flat_map(action => sprites.file_names(entry.rival, action, layout)) == expected
+  steps = plan.sprite_steps(Destination { folder: "." }, [entry.rival], layout)
+  expect steps.flat_map(step => step.files().map(file => file.name))
+    == ["sheets.json"] + expected + ["sheets.json"]
 
-  save_sprites(Destination { folder: "." }, [entry], layout)
+  save_sprites(entry, layout)
   expect Fs.files.keys().filter(file => file.ends_with(".ppm"))
     == expected.map(file => "sprites/{file}")
   check_guides(file => Fs.files.get("sprites/{file}"))
   guide_text = Fs.files["sprites/sheets.json"].utf8_lossy()
   expect json.decode<List<sprites.Guide>>(guide_text).flat_map(files_of) == expected
   expect not guide_text.contains("null") and guide_text.contains(`"matte"`) == has_layers
+}
+
+test "each layer is saved under the name that the guide gives it" {
+  entry = samples.found(0)
+  layout = Layout { frames: 3, directions: 1, scale: 8, wall_times: [:caught], has_layers: true }
+  save_sprites(entry, layout)
+  for backdrop in layout.backdrops() {
+    sheet = sprites.sheet(entry, :skid, layout, backdrop)
+    pages = sheet.layers else panic("there are layers")
+    expect files_of(sheet.guide).map(name => Fs.files["sprites/{name}"])
+      == [sheet.picture, pages.matte, pages.body, pages.shadow].map(page => page.to_ppm())
+  }
 }
 
 test "a run that stops partway leaves no guide to sheets that it has replaced" {

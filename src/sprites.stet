@@ -10,7 +10,7 @@ import ./geometry { Turn, Vec, about_y, origin }
 import ./motion { Scene }
 import ./picture { Picture, Point }
 import ./plate
-import ./render { Backdrop, Layers }
+import ./render { Backdrop, Layer, Layers }
 import ./solid { Solid }
 import ./story
 import ./sun
@@ -27,6 +27,14 @@ pub data Layout {
   scale: Scale,
   wall_times: List<wall.Time> = [],
   has_layers: Bool = false,
+}
+
+pub fn Layout.backdrops(self) -> List<Backdrop> {
+  if @wall_times.is_empty() { [:ground] } else { [:ground, :ground_and_wall] }
+}
+
+pub fn Layout.layers(self) -> List<Layer> {
+  if @has_layers { Layer.all } else { [] }
 }
 
 // What a game needs to know to play a sheet. Distances are in pixels, to the right and down.
@@ -49,8 +57,16 @@ pub data Guide {
 
 pub Guide is Json
 
-// `layers` has each one's file name and picture, in the order that they're saved in.
-pub data Sheet { picture: Picture, guide: Guide, layers: List<(Text, Picture)> = [] }
+pub data Sheet { picture: Picture, guide: Guide, layers: Layers? = none }
+
+pub fn Sheet.layer(self, layer: Layer) -> read Picture {
+  pages = @layers else panic("the layout has layers")
+  match layer {
+    :matte => pages.matte
+    :body => pages.body
+    :shadow => pages.shadow
+  }
+}
 
 // From here the sun is over our left shoulder, and shadows fall up and to the right.
 const camera_yaw = 128.0
@@ -64,23 +80,11 @@ fn turned(scene: Scene, row: Int, directions: DirectionCount) -> List<Solid> {
   scene.solids().map(piece => piece.moved(facing(row, directions), origin))
 }
 
-// Returns the names of a sheet, its matte, its body and its shadow.
-fn names_of(rival: Rival, action: Action, backdrop: Backdrop) -> [Text; 4] {
+// Returns the name of a sheet, or of one of its layers.
+pub fn file_name(rival: Rival, action: Action, backdrop: Backdrop, layer: Layer? = none) -> Text {
   place = if backdrop is :ground { "" } else { "-wall" }
-  stem = "{rival.child.name.lower_ascii()}-{action.name}{place}"
-  ["{stem}.ppm", "{stem}-matte.ppm", "{stem}-body.ppm", "{stem}-shadow.ppm"]
-}
-
-// Returns the pictures of one action, in the order that they're saved in.
-pub fn file_names(rival: Rival, action: Action, layout: Layout) -> List<Text> {
-  count = if layout.has_layers { 4 } else { 1 }
-  var names = List<Text>()
-  names.extend(names_of(rival, action, :ground)[..count])
-  if not layout.wall_times.is_empty() {
-    names.extend(names_of(rival, action, :ground_and_wall)[..count])
-  }
-
-  names
+  ending = if layer is some(part) { "-{part.name}" } else { "" }
+  "{rival.child.name.lower_ascii()}-{action.name}{place}{ending}.ppm"
 }
 
 // One row of a sheet. It has the solids in each frame, and the directions of the sun and of travel.
@@ -105,14 +109,17 @@ pub fn sheet(entry: Entry, action: Action, layout: Layout, backdrop: Backdrop = 
   }
 
   travels = scenes.map(scene => scene.travel) + [action.scene(entry, 1.0).travel]
-  [file, matte, body, shadow] = names_of(entry.rival, action, backdrop)
-  guide = staging.guide(file, action, travels)
+  guide = staging.guide(file_name(entry.rival, action, backdrop), action, travels)
   if not layout.has_layers { return Sheet { picture: staging.photograph(), guide } }
-  pages = staging.layers()
   Sheet {
     picture: staging.photograph(),
-    guide: Guide { ..guide, matte, body, shadow },
-    layers: [(matte, pages.matte), (body, pages.body), (shadow, pages.shadow)],
+    guide: Guide {
+      ..guide,
+      matte: file_name(entry.rival, action, backdrop, :matte),
+      body: file_name(entry.rival, action, backdrop, :body),
+      shadow: file_name(entry.rival, action, backdrop, :shadow),
+    },
+    layers: staging.layers(),
   }
 }
 

@@ -301,13 +301,12 @@ test "layers change nothing of their sheet, and only add their names to its guid
   layout = Layout { frames: 3, directions: 2, scale: each(8, 50), wall_times: [:at(30)] }
   plain = sheet(entry, :skid, layout, backdrop)
   layered = sheet(entry, :skid, Layout { ..layout, has_layers: true }, backdrop)
-  expect plain.layers.is_empty() and layered.picture == plain.picture
+  expect plain.layers is none and layered.picture == plain.picture
 
   stem = plain.guide.file.trim_suffix(".ppm")
   [matte, body, shadow] = ["{stem}-matte.ppm", "{stem}-body.ppm", "{stem}-shadow.ppm"]
   expect layered.guide == Guide { ..plain.guide, matte, body, shadow }
-  expect layered.layers.map(layer => layer.0) == [matte, body, shadow]
-  for (_, layer) in layered.layers {
+  for layer in Layer.all.map(part => copy layered.layer(part)) {
     expect layer.width == plain.picture.width and layer.height == plain.picture.height
   }
 }
@@ -318,7 +317,7 @@ fn levels(pixel: Pixel) -> Vec { vec(F64(pixel.red), F64(pixel.green), F64(pixel
 // were on the edge of a body, and how many on a shadow's.
 fn check_layers(made: Sheet) -> (Int, Int) {
   Sheet { picture: page, guide, layers } = made
-  [(_, matte), (_, body), (_, shadow)] = layers else panic("there are three layers")
+  Layers { matte, body, shadow } = layers else panic("there are layers")
   var body_edges = 0, shadow_edges = 0
   for y in 0..page.height {
     lit_wall = levels(page.at(0, y - y % guide.cell_height))
