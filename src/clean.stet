@@ -18,7 +18,7 @@ pub fn run(out: Destination) {
 }
 
 fn empty_old_guide(out: Destination) {
-  if enters(out.sprites()) and io.exists(out.guide().path()) {
+  if cleaned_places(out).has(:sprites) and io.exists(out.guide().path()) {
     saving.save(out, out.guide(), saving.guide_text([]))
   }
 }
@@ -30,10 +30,62 @@ fn spared_ids(out: Destination) -> List<FileId> {
   })
 }
 
-fn is_picture(name: Str) -> Bool { name.ends_with(".ppm") }
+type Place = sprites | top
 
-fn stays(stat: io.Stat, spared: [FileId]) -> Bool {
-  stat.kind is :folder or spared.has(source.id_of(stat))
+fn Place.path(self, out: Destination) -> Path {
+  match self {
+    :sprites => out.sprites()
+    :top => out.folder
+  }
+}
+
+// Returns the folders that are cleaned, in order. sprites/ has to be really there, and not a link.
+fn cleaned_places(out: Destination) -> List<Place> {
+  is_real = file_details.metadata(out.sprites(), false)?.kind == :folder
+  if is_real { [:sprites, :top] } else { [:top] }
+}
+
+// Says whether a name in one of those folders is deleted. Only a picture's name is looked up, since
+// another file mustn't stop the run just because it can't be looked at.
+fn is_doomed(
+  name: Str,
+  look_up: fn() -> io.Stat? fails io.Error,
+  is_spared: fn(FileId) -> Bool fails io.Error,
+) -> Bool {
+  name.ends_with(".ppm")
+    and look_up() is some(stat)
+    and stat.kind is not :folder
+    and not is_spared(source.id_of(stat))
+}
+
+// Says whether --clean would delete this name, which may be in any folder.
+pub fn would_delete(out: Destination, slot: Slot) -> Bool {
+  cleaned_places(out).any(place => io.is_same_file(slot.folder, place.path(out)))
+    and is_doomed(
+      slot.name,
+      () => io.Folder.open_to_read(slot.folder).stat(slot.name),
+      id => spared_ids(out).has(id),
+    )
+}
+
+// Returns how many pictures it deleted. It follows no link that's inside FOLDER.
+fn delete_pictures(out: Destination) -> Int {
+  // Every deletion is counted, and none of them failed.
+  claim if succeeds {
+    result == io.Folder.remove.calls.size and io.Folder.remove never failed
+  }
+
+  spared = spared_ids(out)
+  top = io.Folder.open_to_edit(out.folder)
+  var count = 0
+  for place in cleaned_places(out) {
+    count += match place {
+      :sprites => delete_in(top.subfolder(sprites_name), spared)
+      :top => delete_in(top, spared)
+    }
+  }
+
+  count
 }
 
 fn delete_in(folder: io.Folder, spared: [FileId]) -> Int {
@@ -48,40 +100,10 @@ fn delete_in(folder: io.Folder, spared: [FileId]) -> Int {
 
   // `list` would look up the other files too, and not say which one it had failed on.
   for name in folder.list_names() {
-    if not is_picture(name) { continue }
-    stat = folder.stat(name) else continue
-    if stays(stat, spared) { continue }
-
+    if not is_doomed(name, () => folder.stat(name), id => spared.has(id)) { continue }
     folder.remove(name, durable: false)
     count += 1
   }
 
   count
-}
-
-// A subfolder is only cleaned if it's really there, and not behind a link.
-fn enters(subfolder: Path) -> Bool { file_details.metadata(subfolder, false)?.kind == :folder }
-
-// Deletes the pictures that are directly in FOLDER or its sprites/, apart from the silhouettes, and
-// returns how many it deleted. It follows no link that's inside FOLDER.
-fn delete_pictures(out: Destination) -> Int {
-  // Every deletion is counted, and none of them failed.
-  claim if succeeds {
-    result == io.Folder.remove.calls.size and io.Folder.remove never failed
-  }
-
-  spared = spared_ids(out)
-  folder = io.Folder.open_to_edit(out.folder)
-  below = if enters(out.sprites()) { delete_in(folder.subfolder(sprites_name), spared) } else { 0 }
-  below + delete_in(folder, spared)
-}
-
-// Says whether `delete_pictures` would delete this name, which may be in any folder.
-pub fn would_delete(out: Destination, slot: Slot) -> Bool {
-  is_cleaned = io.is_same_file(slot.folder, out.folder)
-    or (enters(out.sprites()) and io.is_same_file(slot.folder, out.sprites()))
-  is_cleaned
-    and is_picture(slot.name)
-    and io.Folder.open_to_read(slot.folder).stat(slot.name) is some(stat)
-    and not stays(stat, spared_ids(out))
 }
