@@ -1,5 +1,6 @@
 // The command: reads its options and silhouettes, holds the contest, and saves the pictures.
 import cli
+import file_details
 import io
 import printf
 import system
@@ -31,6 +32,34 @@ claim never uses files except [
   saving.save,
   io.Folder.open_to_edit,
   io.Folder.remove,
+]
+
+// No file's contents are read except a given silhouette's. Only `io.open` opens a file to read, and
+// the rest of these deal with names, links and folders, or write.
+claim before io.open(path) {
+  any cli.read<Options> returned options {
+    any file in options.silhouette { identical(path, file.path()) }
+  }
+}
+
+claim never uses files except [
+  io.open,
+  io.File.read_all,
+  io.File.stat,
+  io.stat,
+  io.exists,
+  io.is_same_file,
+  io.is_within,
+  file_details.metadata,
+  file_details.link_target,
+  io.Folder.open_to_read,
+  io.Folder.open_to_edit,
+  io.Folder.subfolder,
+  io.Folder.list_names,
+  io.Folder.stat,
+  io.Folder.remove,
+  io.make_folders,
+  io.save,
 ]
 
 // Nothing is searched for, made, saved or deleted until the run's files have passed their check.
