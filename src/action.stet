@@ -1,6 +1,7 @@
 // Everything that a rival can be shown doing.
 import ./contest { Entry }
 import ./dance
+import ./geometry { Turn, about_y }
 import ./getaway
 import ./motion { Scene }
 import ./vigil
@@ -13,6 +14,11 @@ pub table Action | title: Str               | loops: Bool | milliseconds: Int {
   yawn           | "yawning"                | true        | 2400
   carried        | "carried off to bed"     | true        | 1200
   dance          | "victory dance"          | true        | 960
+}
+
+// At the wall, dancers face their audience.
+pub fn Action.turn_at_wall(self) -> Turn {
+  about_y(if self is :dance { -1.25 } else { 0.0 })
 }
 
 pub fn Action.scenes(self, entry: Entry, times: [F64]) -> List<Scene> {

@@ -50,9 +50,11 @@ pub fn Frame.include_shadow(edit self, shape: Shape, sun: Vec, plane: Plane) {
   )
 }
 
-// This leaves a clear border.
+// A frame leaves this much clear around all that it holds, which is 3 pixels.
+fn Camera.border(self) -> Point { point(3, 3) / @scale }
+
 fn Frame.stretch(edit self, across: (F64, F64), upward: (F64, F64)) {
-  border = point(3, 3) / @camera.scale
+  border = @camera.border()
   @low = @low.min(vectors.vec2(across.0, upward.0) - border)
   @high = @high.max(vectors.vec2(across.1, upward.1) + border)
 }
@@ -68,16 +70,21 @@ pub fn shadow_extent(shape: Shape, axis: Vec, sun: Vec, plane: Plane) -> (F64, F
   (start + slant * plane.distance, end + slant * plane.distance)
 }
 
-// Frames the solids and the whole of their shadows on open ground.
-pub fn Camera.view_around(self, solids: [Solid], sun: Vec) -> View {
-  var frame = Frame { camera: self, low: point(0, 0), high: point(0, 0) }
-  frame.include_point(point(0, 0))
-  for piece in solids {
-    frame.include(piece.shape)
-    frame.include_shadow(piece.shape, sun, Plane { normal: up, distance: 0.0 })
+// Frames the solids, and the whole of their shadows on a plane under each of the suns.
+pub fn Camera.frame_around(self, solids: [Solid], suns: [Vec], plane: Plane) -> Frame {
+  // The origin is a sprite's anchor, and needs its clear border even if the solids are to one side.
+  var frame = Frame { camera: self, low: -@border(), high: @border() }
+  for Solid { shape, .. } in solids {
+    frame.include(shape)
+    for sun in suns { frame.include_shadow(shape, sun, plane) }
   }
 
-  frame.view()
+  frame
+}
+
+// Shows the solids and the whole of their shadows on open ground.
+pub fn Camera.view_around(self, solids: [Solid], sun: Vec) -> View {
+  @frame_around(solids, [sun], Plane { normal: up, distance: 0.0 }).view()
 }
 
 pub fn View.ray(self, pixel: Point) -> Ray {

@@ -18,6 +18,8 @@ pub fn nearest(from: Vec, to: Vec, at: Vec) -> Vec {
   from.mix(to, ((at - from).dot(to - from) / (to - from).length_squared()).clamp(0.0, 1.0))
 }
 
+pub const no_turn: Turn = about_y(0.0)
+
 // Tips y toward z.
 pub fn about_x(angle: F64) -> Turn {
   (sin, cos) = (angle.sin(), angle.cos())

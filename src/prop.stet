@@ -1,7 +1,7 @@
 // Things that children borrow from around the village.
 import math { pi }
 import ./body { Grip }
-import ./geometry { Turn, Vec, about_x, about_y, about_z, origin, up, vec }
+import ./geometry { Turn, Vec, about_x, about_y, about_z, no_turn, origin, up, vec }
 import ./picture { color }
 import ./solid { Finish, Solid }
 
@@ -26,7 +26,7 @@ fn Prop.model(self) -> List<Solid> {
   match self {
     :oar => [
       walnut.peg(origin, up * 1.1, 0.027, 0.027),
-      walnut.block(tip - up * 0.23, about_y(0.0), vec(0.085, 0.23, 0.014)),
+      walnut.block(tip - up * 0.23, no_turn, vec(0.085, 0.23, 0.014)),
     ]
     :bucket => [
       tin.drum(up * 0.11, tip, 0.135, 0.1),
@@ -41,7 +41,7 @@ fn Prop.model(self) -> List<Solid> {
       walnut.peg(up * 0.36, vec(0.13, 0.51, 0.0), 0.019, 0.015),
     ]
     :picket => [
-      pine.block(up * 0.335, about_y(0.0), vec(0.07, 0.345, 0.013)),
+      pine.block(up * 0.335, no_turn, vec(0.07, 0.345, 0.013)),
       pine.block(up * 0.68, about_z(pi / 4.0), vec(0.0495, 0.0495, 0.012)),
     ]
     :broom => [walnut.peg(origin, up * 0.8, 0.024, 0.024), straw.drum(up * 0.78, tip, 0.04, 0.11)]

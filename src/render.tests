@@ -1,6 +1,6 @@
 import ./body { Grip }
 import ./camera { Camera }
-import ./geometry { about_y, vec }
+import ./geometry { vec }
 import ./mask { side }
 import ./prop { Prop }
 import ./samples
@@ -116,8 +116,7 @@ test "all night, the parents judge the shadow that's drawn, on the wall or on th
 }
 
 test "they count each cell of it that's drawn off the edge of their grid" {
-  solids =
-    samples.found(1).disguise.solids().map(piece => piece.moved(about_y(0.0), vec(1.0, 0.0, 0.0)))
+  solids = samples.found(1).disguise.solids().map(piece => piece.shifted(vec(1.0, 0.0, 0.0)))
   minute = each(0, 179)
   _ = check_judged_shadow(solids, minute, each(Backdrop.all))
   expect shadow.cast(solids, minute).stray > 20

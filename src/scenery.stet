@@ -1,12 +1,15 @@
 // The white card village. Children pose at the origin, with a house's blank wall behind them.
 import math { pi }
 import ./camera { Plane }
-import ./geometry { Vec, about_x, about_y, up, vec }
+import ./geometry { Vec, about_x, no_turn, up, vec }
 import ./picture { color }
 import ./solid { Finish, Shape, Solid }
 
 pub const wall_distance = 2.2
 pub const wall = Plane { normal: vec(0.0, 0.0, 1.0), distance: -wall_distance }
+
+// Children travel this way.
+pub const along_wall: Vec = vec(1.0, 0.0, 0.0)
 
 const card: Finish = :card(color(0xffffff))
 const gray_card: Finish = :card(color(0xcfd6e0))
@@ -26,7 +29,7 @@ pub fn backstop(shape: Shape, toward_sun: Vec) -> Plane {
 }
 
 fn box(finish: Finish, low: Vec, high: Vec) -> Solid {
-  finish.block(low.mix(high, 0.5), about_y(0.0), (high - low) / 2)
+  finish.block(low.mix(high, 0.5), no_turn, (high - low) / 2)
 }
 
 pub fn house() -> List<Solid> {

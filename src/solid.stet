@@ -1,6 +1,6 @@
 // The convex pieces that the whole model is made of. The camera, the sun and the parents all find
 // them through `Shape.entry`, so there's no other way for a shadow to get into a picture.
-import ./geometry { Turn, Vec, unit }
+import ./geometry { Turn, Vec, no_turn, unit }
 import ./picture { Color }
 
 pub data Taper { from: Vec, to: Vec, from_radius: F64, to_radius: F64 }
@@ -64,6 +64,8 @@ pub fn Solid.moved(self, turn: Turn, shift: Vec) -> Solid {
 
   Solid { shape, finish }
 }
+
+pub fn Solid.shifted(self, shift: Vec) -> Solid { @moved(no_turn, shift) }
 
 pub fn Shape.center(self) -> Vec {
   match self {

@@ -80,5 +80,5 @@ test "a ray straight down an axis hits the top" {
     card.block(origin, about_y(0.0), vec(1.0, 1.0, 1.0)),
   )
   down = Ray { from: up * 5.0, direction: -up }
-  expect piece.moved(about_y(0.0), up).shape.entry(down) == Hit { distance: 3.0, normal: up }
+  expect piece.shifted(up).shape.entry(down) == Hit { distance: 3.0, normal: up }
 }

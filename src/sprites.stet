@@ -11,8 +11,8 @@ import ./motion { Scene }
 import ./picture { Picture, Point }
 import ./plate
 import ./render { Backdrop, Layer, Layers }
+import ./scenery
 import ./solid { Solid }
-import ./story
 import ./sun
 import ./wall
 
@@ -142,10 +142,10 @@ fn stage_at_wall(entry: Entry, action: Action, scenes: [Scene], layout: Layout) 
   minutes = layout.wall_times.map(time => time.minute(entry))
   suns = minutes.map(minute => sun.direction(minute))
   cells =
-    scenes.map(scene => scene.solids().map(piece => piece.moved(story.facing(action), origin)))
+    scenes.map(scene => scene.solids().map(piece => piece.moved(action.turn_at_wall(), origin)))
   view = wall.view_around(plate.lane_camera(F64(layout.scale)), cells.flat_map(cell => cell), suns)
   Staging {
-    strips: suns.map(toward_sun => Strip { cells, toward_sun, forward: wall.along }),
+    strips: suns.map(toward_sun => Strip { cells, toward_sun, forward: scenery.along_wall }),
     view,
     backdrop: :ground_and_wall,
     directions: 1,

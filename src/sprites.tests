@@ -230,7 +230,7 @@ test "a wall sheet cuts off no child, prop or shadow, and nobody goes through it
   set_time_limit(120s)
   (entry, action) = (each(samples.awkward()), each(Action.all))
   cells = action.frames(entry, 9).map(scene => {
-    scene.solids().map(piece => piece.moved(story.facing(action), origin))
+    scene.solids().map(piece => piece.moved(action.turn_at_wall(), origin))
   })
 
   for minutes in [[0, 0], [179, 90]] {
@@ -277,7 +277,7 @@ test "every cell of a wall sheet has a bare border, with the wall's foot where t
 test "played by the guide, a wall sheet runs along the wall, and no planted foot slides" {
   (entry, action) = (samples.found(1), each(Action.all.filter(kind => kind != :skid)))
   guide = wall_sheet(entry, action, at_the_wall([0, 179], 12, 8)).guide
-  (camera, turn) = (wall_view(guide, 8).camera, story.facing(action))
+  (camera, turn) = (wall_view(guide, 8).camera, action.turn_at_wall())
   some([left, right]) = guide.wall_foot else panic("a foot has two ends")
   feet = action.frames(entry, 12).map(scene => scene.figures.flat_map(measure.heels_and_toes))
   var checked = 0

@@ -4,10 +4,9 @@ import vectors { vec2 }
 import ./action { Action }
 import ./camera { Frame, View }
 import ./contest { Entry }
-import ./geometry { Turn, about_y, vec }
 import ./picture { Picture, point }
 import ./plate { margin }
-import ./scenery
+import ./scenery { along_wall }
 import ./solid { Solid }
 import ./sun
 
@@ -46,15 +45,12 @@ type Row = List<List<Solid>>
 // the whole story is moved along the wall.
 fn storyboard(entry: Entry) -> List<Row> {
   rows = Action.all.map(action => staged(entry, action))
-  along_wall = vec(1.0, 0.0, 0.0)
   var shift = 0.0
   for piece in rows.flat_map(row => row.flat_map(solids => solids)) {
     shift = max(shift, scenery.wall_start + 0.05 - piece.shape.extent(along_wall).0)
   }
 
-  rows.map(
-    row => row.map(solids => solids.map(piece => piece.moved(about_y(0.0), along_wall * shift)))
-  )
+  rows.map(row => row.map(solids => solids.map(piece => piece.shifted(along_wall * shift))))
 }
 
 fn view_for(rows: [Row]) -> View {
@@ -66,16 +62,12 @@ fn view_for(rows: [Row]) -> View {
   frame.view()
 }
 
-// Dancers face their audience.
-pub fn facing(action: Action) -> Turn {
-  about_y(if action is :dance { -1.25 } else { 0.0 })
-}
-
 // The house stands still, so here the children really cover the ground.
 fn staged(entry: Entry, action: Action) -> Row {
   distance = action.scene(entry, 1.0).travel
   start = if action.loops { -distance / 2.0 } else { -distance }
   action.frames(entry, frames).map(scene => {
-    scene.solids().map(piece => piece.moved(facing(action), vec(start + scene.travel, 0.0, 0.0)))
+    scene.solids()
+      .map(piece => piece.moved(action.turn_at_wall(), along_wall * (start + scene.travel)))
   })
 }

@@ -1,3 +1,4 @@
+import ./geometry { vec }
 import ./measure
 import ./render
 import ./samples

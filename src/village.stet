@@ -5,7 +5,7 @@ import ./camera { View }
 import ./contest { Entry }
 import ./figure { Figure }
 import ./gang
-import ./geometry { Vec, about_y, vec }
+import ./geometry { Vec, vec }
 import ./picture { Picture, point }
 import ./plate { margin, title_height }
 import ./render
@@ -19,9 +19,7 @@ fn rival_place(rival: Int) -> Vec {
   house_place(rival / 2) + vec(3.4 * F64(rival % 2) - 0.3, 0.0, 0.0)
 }
 
-fn placed(solids: [Solid], place: Vec) -> List<Solid> {
-  solids.map(piece => piece.moved(about_y(0.0), place))
-}
+fn placed(solids: [Solid], place: Vec) -> List<Solid> { solids.map(piece => piece.shifted(place)) }
 
 fn model(entries: [Entry]) -> List<Solid> {
   var solids = List<Solid>()

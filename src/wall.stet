@@ -1,11 +1,11 @@
 // What's special to a wall sheet: its minutes, what the parents made of each, and its framing.
 import json { Json }
 import vectors { vec2 }
-import ./camera { Camera, Frame, View }
+import ./camera { Camera, View }
 import ./contest { Entry, clock, night_minutes }
 import ./geometry { Vec, vec }
 import ./mask { Likeness }
-import ./picture { Point, point }
+import ./picture { Point }
 import ./scenery
 import ./solid { Solid }
 
@@ -70,12 +70,10 @@ pub fn Row.new(entry: Entry, minute: Minute) -> Row {
   }
 }
 
-// Children travel this way.
-pub const along: Vec = vec(1.0, 0.0, 0.0)
-
 // Returns how many pixels below the origin the wall's foot is, `x` pixels to the right of it.
 fn foot_drop(camera: Camera, x: F64) -> F64 {
-  (start, slope) = (camera.project(vec(0.0, 0.0, -scenery.wall_distance)), camera.project(along))
+  start = camera.project(vec(0.0, 0.0, -scenery.wall_distance))
+  slope = camera.project(scenery.along_wall)
   start.y + (x - start.x) * slope.y / slope.x
 }
 
@@ -88,14 +86,9 @@ pub fn foot(view: View) -> List<Point> {
 
 // Frames the solids, the whole of their shadows under each of the suns, and the wall's foot.
 pub fn view_around(camera: Camera, solids: [Solid], suns: [Vec]) -> View {
-  var frame = Frame { camera, low: point(0, 0), high: point(0, 0) }
-  frame.include_point(point(0, 0))
-  for Solid { shape, .. } in solids {
-    frame.include(shape)
-
-    // What falls short, on the ground, is between the shape and this.
-    for toward_sun in suns { frame.include_shadow(shape, toward_sun, scenery.wall) }
-  }
+  // A shadow that falls short, on the ground, is between its solid and where it would meet the
+  // wall.
+  var frame = camera.frame_around(solids, suns, scenery.wall)
 
   // Only the height grows, so the sides stay where they are.
   for end in [frame.low.x, frame.high.x] {
