@@ -1,13 +1,9 @@
 // Scaling can lose a short thin line, and leave a patch in pieces. This puts such lines back.
 import ./drawing { Drawing }
 import ./mask { Mask, Place, side }
+import ./placement { Span }
+import ./scaling { Scaled }
 import ./specks { Numbering }
-
-// Along one axis, these marks overlap this column or row of cells. `end` isn't one of them.
-pub data Span { cell: Place, start: Int, end: Int }
-
-// A drawing at one size, and where it lies on the grid. The spans are in the order of its marks.
-pub data Scaled { shape: Mask, columns: List<Span>, rows: List<Span> }
 
 // Adds to each shape the cells of every drawn line that leads from one of its pieces to another.
 pub fn mended(sizes: [Scaled], drawn: Drawing) -> List<Mask> {
@@ -27,7 +23,7 @@ fn mend(size: Scaled, patches: Numbering) -> Mask {
   if not is_any_patch_broken(owners, pieces) { return size.shape }
 
   // A mark that overlaps several cells is cut into a bit for each, so a line can't skip a cell.
-  (columns, rows) = (cut(size.columns), cut(size.rows))
+  (columns, rows) = (cut(size.placement.columns.spans()), cut(size.placement.rows.spans()))
   bits = rows.map(row => {
     marks = patches[row.mark]
     columns[..columns.partition_point(column => column.mark < marks.size)].map(column => {
@@ -49,8 +45,9 @@ fn mend(size: Scaled, patches: Numbering) -> Mask {
 // another patch just because its tip comes near.
 fn owners_of(size: Scaled, patches: Numbering) -> Numbering {
   var owners = List.filled(side, List.filled(side, u32(0)))
-  for row in size.rows {
-    for column in size.columns {
+  columns = size.placement.columns.spans()
+  for row in size.placement.rows.spans() {
+    for column in columns {
       if not size.shape.has(column.cell, row.cell) { continue }
       var tally = Map<u32, Int>()
       for marks in patches[row.start..row.end] {

@@ -19,8 +19,7 @@ pub fn Mask.fill(edit self, row: Place, first: Place, last: Place) {
 
 pub fn Mask.is_blank(self) -> Bool { @rows.all(row => row == 0) }
 
-// Returns the shape and every cell that touches it, even at a corner.
-pub fn Mask.surroundings(self) -> Mask {
+pub fn Mask.grown_by_sides_and_corners(self) -> Mask {
   var around = Mask {}
   for y, row in @rows {
     taller = row | @rows[max(y - 1, 0)] | @rows[min(y + 1, side - 1)]
@@ -34,7 +33,7 @@ spec fn Mask.covers(self, inner: Mask) -> Bool {
   every y in 0..side { (inner.rows[y] & ~@rows[y]) == 0 }
 }
 
-fn Mask.grown(self) -> Mask {
+fn Mask.grown_by_sides(self) -> Mask {
   claim result.covers(self)
 
   var grown = Mask {}
@@ -109,7 +108,7 @@ fn distant_blemishes(shadow: Mask, thing: Mask) -> Size {
     invariant near_shadow.covers(shadow) and near_thing.covers(thing)
     invariant if shadow.rows == thing.rows { count == 0 }
 
-    (near_shadow, near_thing) = (near_shadow.grown(), near_thing.grown())
+    (near_shadow, near_thing) = (near_shadow.grown_by_sides(), near_thing.grown_by_sides())
     cells = cells_outside(shadow, near_thing) + cells_outside(thing, near_shadow)
     count += cells * (blemish_costs[distance] - blemish_costs[distance - 1])
   }

@@ -1,8 +1,9 @@
 // The things that a shadow can pass for.
-import ./drawing { Drawing, Problem }
-import ./joins { Scaled, Span }
-import ./mask { Mask, Place, side }
+import ./drawing
+import ./joins
+import ./mask { Mask }
 import ./prop { Prop }
+import ./scaling { Crop, cropped }
 import ./specks
 
 // The children choose the size that suits them, so a thing comes in several, from the smallest.
@@ -18,108 +19,14 @@ pub fn Thing.new(name: Str, file: [u8]) -> Thing {
 }
 
 fn supplied(name: Str, crop: Crop) -> Thing {
-  Thing { name, sizes: joins.mended(in_sizes(crop, smallest, largest), crop.rows), kit: Prop.all }
+  Thing { name, sizes: joins.mended(crop.in_sizes(smallest, largest), crop.rows), kit: Prop.all }
 }
 
 // The village's own things are drawn at life size, a mark to a cell, and stay close to it.
 fn life_sized(name: Str, file: [u8], kit: [Prop]) -> Thing {
   crop = cropped(drawing.parse(file))
-  sizes = in_sizes(crop, crop.longer_side() - 2, crop.longer_side() + 4)
+  sizes = crop.in_sizes(crop.longer_side() - 2, crop.longer_side() + 4)
   Thing { name, sizes: sizes.map(size => size.shape), kit }
-}
-
-fn in_sizes(crop: Crop, least: Int, most: Int) -> List<Scaled> {
-  var sizes = List<Scaled>()
-  for cells in least..=most by 2 {
-    bulk = fitted(crop, cells)
-    if bulk.is_blank() { continue }
-    (columns, rows) = spans(crop, cells)
-    sizes.push(Scaled { shape: with_thin_parts(bulk, traced(crop, cells)), columns, rows })
-  }
-
-  if sizes.is_empty() { fail Problem.too_faint }
-  sizes
-}
-
-// The rectangle around all that's dark. A row that ends early is light from there on.
-type Crop { rows: Drawing, width: Int }
-
-fn Crop.longer_side(self) -> Int { max(@rows.size, @width) }
-
-// Returns the width and the height in cells, when the longer side has this many.
-fn Crop.scaled(self, cells: Int) -> (Int, Int) {
-  ((@width * cells).ceil_div(@longer_side()), (@rows.size * cells).ceil_div(@longer_side()))
-}
-
-fn cropped(rows: Drawing) -> Crop {
-  top = rows.find_where(row => row.has(true)) else fail Problem.blank
-  var bottom = top, left = rows[top].size, right = 0
-  for y, row in rows {
-    for x, is_dark in row {
-      if is_dark { (bottom, left, right) = (y, min(left, x), max(right, x)) }
-    }
-  }
-
-  Crop {
-    rows: rows[top..bottom + 1].map(row => copy row[min(left, row.size)..]),
-    width: right + 1 - left,
-  }
-}
-
-// Scales a rectangle and stands it in the middle. Returns the cells that are at least half dark.
-fn fitted(crop: Crop, cells: Int) -> Mask {
-  (width, height) = crop.scaled(cells)
-  var shape = Mask {}
-  for y in 0..height {
-    for x in 0..width {
-      // Each cell is tried at 4 by 4 points.
-      var dark = 0
-      for i in 0..16 {
-        row = crop.rows[(8 * y + 2 * (i / 4) + 1) * crop.rows.size / (8 * height)]
-        dark += Int(row.get((8 * x + 2 * (i % 4) + 1) * crop.width / (8 * width)) == true)
-      }
-
-      column = (side - width) / 2 + x
-      if dark >= 8 { shape.fill(height - 1 - y, column, column) }
-    }
-  }
-
-  shape
-}
-
-// Places a rectangle as `fitted` does. Returns the cells that hold the center of a dark mark.
-fn traced(crop: Crop, cells: Int) -> Mask {
-  (width, height) = crop.scaled(cells)
-  var trace = Mask {}
-  for y, row in crop.rows {
-    for x, is_dark in row {
-      if not is_dark { continue }
-      column = (side - width) / 2 + (2 * x + 1) * width / (2 * crop.width)
-      trace.fill(height - 1 - (2 * y + 1) * height / (2 * crop.rows.size), column, column)
-    }
-  }
-
-  trace
-}
-
-// Places a rectangle as `fitted` does. Returns the marks that overlap each column, and each row.
-fn spans(crop: Crop, cells: Int) -> (List<Span>, List<Span>) {
-  (width, height) = crop.scaled(cells)
-  columns = List.filled_by(width, x => span((side - width) / 2 + x, x, width, crop.width))
-  (columns, List.filled_by(height, y => span(height - 1 - y, y, height, crop.rows.size)))
-}
-
-fn span(cell: Place, part: Int, parts: Int, marks: Int) -> Span {
-  Span { cell, start: part * marks / parts, end: ((part + 1) * marks).ceil_div(parts) }
-}
-
-// A pole or an antler may be too thin to darken half of any cell. This puts back whatever is clear
-// of the bulk, along with the cells that join it on.
-fn with_thin_parts(bulk: Mask, trace: Mask) -> Mask {
-  var thin = trace, shape = bulk
-  for y, row in bulk.surroundings().rows { thin.rows[y] &= ~row }
-  for y, row in thin.surroundings().rows { shape.rows[y] |= row & trace.rows[y] }
-  shape
 }
 
 // Every child knows what to fetch for each of these, but has to work out what to do with it.

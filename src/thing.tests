@@ -1,5 +1,7 @@
 import random
 import tasks
+import ./drawing { Drawing }
+import ./mask { side }
 
 expect name_from("../my.things/coffee_pot.txt") == "coffee pot"
 expect name_from("cat") == "cat"
@@ -246,8 +248,7 @@ test "a reindeer, a thin neck and a shaded box are each in one piece, at every s
 fn scaled_only(crop: Crop, least: Int = smallest, most: Int = largest) -> List<Mask> {
   List
     .filled_by((most - least) / 2 + 1, i => least + 2 * i)
-    .filter(cells => not fitted(crop, cells).is_blank())
-    .map(cells => with_thin_parts(fitted(crop, cells), traced(crop, cells)))
+    .filter_map(cells => crop.scaled(cells)?.shape)
 }
 
 // A pen wanders by sides and corners, and leaves a blot now and then. It starts and ends in the
