@@ -1,21 +1,21 @@
 // Scaling can lose a short thin line, and leave a patch in pieces. This puts such lines back.
 import ./drawing { Drawing }
 import ./mask { Mask, Place, side }
+import ./patches { Numbering, numbered }
 import ./placement { Span }
 import ./scaling { Scaled }
-import ./specks { Numbering }
 
 // Adds to each shape the cells of every drawn line that leads from one of its pieces to another.
 pub fn mended(sizes: [Scaled], drawn: Drawing) -> List<Mask> {
   // Numbering a large picture takes time and memory, so it isn't done without need.
   is_whole = sizes.all(size => pieces_of(size.shape).all(row => row.all(piece => piece <= 1)))
   if is_whole { return sizes.map(size => size.shape) }
-  patches = specks.numbered(drawn)
+  patches = numbered(drawn)
   sizes.map(size => mend(size, patches))
 }
 
 fn pieces_of(shape: Mask) -> Numbering {
-  specks.numbered(List.filled_by(side, y => List.filled_by(side, x => shape.has(x, y))))
+  numbered(List.filled_by(side, y => List.filled_by(side, x => shape.has(x, y))))
 }
 
 fn mend(size: Scaled, patches: Numbering) -> Mask {
