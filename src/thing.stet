@@ -3,7 +3,7 @@ import ./drawing
 import ./joins
 import ./mask { Mask }
 import ./prop { Prop }
-import ./scaling { Crop, cropped }
+import ./scaling { cropped }
 import ./specks
 
 // The children choose the size that suits them, so a thing comes in several, from the smallest.
@@ -15,10 +15,7 @@ const smallest = 28
 const largest = 58
 
 pub fn Thing.new(name: Str, file: [u8]) -> Thing {
-  supplied(name, cropped(specks.rubbed_out(drawing.parse(file))))
-}
-
-fn supplied(name: Str, crop: Crop) -> Thing {
+  crop = cropped(specks.rubbed_out(drawing.parse(file)))
   Thing { name, sizes: joins.mended(crop.in_sizes(smallest, largest), crop.rows), kit: Prop.all }
 }
 
