@@ -1,6 +1,6 @@
 #!/bin/sh
-# Runs the built program, $PROGRAM, in an empty folder.
-set -e
+# The ranking is printed from the winner down.
+. "$(dirname "$0")/helpers.sh"
 
 # The printed times never go up, in a gang that's too large to be in order by luck.
 "$PROGRAM" crowd --gang 8 --effort 2 --frames 3 --directions 1 --scale 8 > crowd.txt

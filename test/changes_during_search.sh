@@ -1,9 +1,8 @@
 #!/bin/sh
-# Runs the built program, $PROGRAM, in an empty folder.
-set -e
+# A silhouette or a link that turns up after the checks still gets nothing saved over or outside.
+. "$(dirname "$0")/helpers.sh"
 
-small="--gang 1 --effort 1 --frames 3 --directions 1 --scale 8"
-echo "P1 1 3 111" > post
+draw_pole > pole
 
 # Runs a command between a run's checks and its search, and then expects exit code $1. The run waits
 # there to print the count for --clean, since its output is a pipe that's full.
@@ -12,12 +11,13 @@ during_search() {
   shift
   rm -rf out pipe mine.ppm
   mkdir -p out/sprites
-  cp post mine.ppm
+  cp pole mine.ppm
   touch out/old.ppm
   mkfifo pipe
   exec 3<> pipe
   dd if=/dev/zero of=pipe bs=4096 count=1000 oflag=nonblock 2> /dev/null || true
-  timeout 120 "$PROGRAM" out $small --clean --silhouette mine.ppm > pipe 2> complaint 3>&- &
+  timeout 120 "$PROGRAM" out $small --effort 1 --clean --silhouette mine.ppm \
+    > pipe 2> complaint 3>&- &
   exec 4< pipe 3>&-
   while test -e out/old.ppm; do
     kill -0 $!
@@ -32,18 +32,16 @@ during_search() {
 }
 
 expect_spared() {
-  cmp post "out/$1"
+  cmp pole "out/$1"
   echo "Old pictures deleted: 1" | diff - said
-  echo "shadows: saving ${1##*/} would replace a silhouette, so move it or use another folder" |
-    diff - complaint
+  would_replace "$1" | diff - complaint
 }
 
 # The silhouette is moved to each file that a real run saves, and the run stops on reaching it.
-cp post mine.ppm
-"$PROGRAM" plain $small --silhouette mine.ppm > ranking
-set -- $(cd plain && ls -d ./*.* ./*/*)
-test $# = 11
-for file; do
+cp pole mine.ppm
+"$PROGRAM" plain $small --effort 1 --silhouette mine.ppm > ranking
+test "$(count $(saved_in plain))" = 11
+for file in $(saved_in plain); do
   during_search 3 mv mine.ppm "out/$file"
   expect_spared "$file"
 done
@@ -51,14 +49,14 @@ done
 # It may get there in other ways. An editor saves it as a new file, under the name that was given.
 link_and_delete() { ln mine.ppm "$1" && rm mine.ppm; }
 move_and_replace() { mv mine.ppm "$1" && echo '#' > mine.ppm; }
-edit_and_link() { cp post draft && mv draft mine.ppm && ln mine.ppm "$1"; }
+edit_and_link() { cp pole draft && mv draft mine.ppm && ln mine.ppm "$1"; }
 for way in "ln mine.ppm" "ln -s ../mine.ppm" link_and_delete move_and_replace edit_and_link; do
   during_search 3 $way out/village.ppm
   expect_spared village.ppm
 done
 
 # A copy isn't protected, and nor is a new file that might get a deleted silhouette's inode.
-delete_and_copy() { rm mine.ppm && cp post out/village.ppm; }
+delete_and_copy() { rm mine.ppm && cp pole out/village.ppm; }
 for change in "cp mine.ppm out/village.ppm" "rm mine.ppm" delete_and_copy; do
   during_search 0 $change
   tail -n +2 said | diff ranking -

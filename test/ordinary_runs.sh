@@ -1,17 +1,17 @@
 #!/bin/sh
-# Runs the built program, $PROGRAM, in an empty folder.
-set -e
+# A seed repeats, every picture is a whole PPM, and a real search finds good disguises.
+. "$(dirname "$0")/helpers.sh"
 
-small="--gang 1 --effort 2 --frames 3 --directions 2 --scale 16"
+options="--gang 1 --effort 2 --frames 3 --directions 2 --scale 16"
 
 # Where a program can be held to one core, the repeat is, since the work is shared among cores.
 one_core=""
 if taskset -c 0 true 2> /dev/null; then one_core="taskset -c 0"; fi
 
 # The same seed gives the same files, and another seed doesn't.
-"$PROGRAM" first --seed 7 $small > first.txt
-$one_core "$PROGRAM" again --seed 7 $small > again.txt
-"$PROGRAM" other --seed 8 $small > other.txt
+"$PROGRAM" first --seed 7 $options > first.txt
+$one_core "$PROGRAM" again --seed 7 $options > again.txt
+"$PROGRAM" other --seed 8 $options > other.txt
 diff -r first again
 diff first.txt again.txt
 if cmp -s first/village.ppm other/village.ppm; then exit 1; fi

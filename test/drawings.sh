@@ -1,32 +1,29 @@
 #!/bin/sh
-# Runs the built program, $PROGRAM, in an empty folder.
-set -e
+# Supplied drawings lose their specks and nothing else, and get the rankings that they should.
+. "$(dirname "$0")/helpers.sh"
 
 # Attempts silhouette $2, saves in folder $1, and expects the ranking to say $3.
 attempt() {
-  "$PROGRAM" "$1" --silhouette "$2" --gang 1 --effort 2 --frames 3 --directions 1 --scale 8 > said
-  echo "1. Sunna the fidget: $3" | diff - said
+  expect_output "1. Sunna the fidget: $3" "$1" $small --effort 2 --silhouette "$2"
 }
 
-repeat() { for _ in $(seq "$1"); do echo "$2"; done; }
 dot_below() { repeat 9 .; echo '#'; }
-row='..........#####'
 
 # One mark is a speck beside 101, and changes no picture. Beside 100 it's part of the drawing.
-{ repeat 19 "$row"; echo "$row#"; } > post.txt
+draw_post > post.txt
 attempt clean post.txt "post, all alone, caught at 01:57"
 dot_below >> post.txt
 attempt out post.txt "post, all alone, caught at 01:57"
 diff -r clean out
-{ repeat 20 "$row"; dot_below; } > post.txt
+{ repeat 20 "$post_row"; dot_below; } > post.txt
 attempt out post.txt "post, all alone, caught at 00:00"
 
 # A twig that's only joined by its corners stays.
 {
-  repeat 2 "$row"
-  for gap in ...... ..... .... ... .. . ''; do echo "$row$gap#"; done
-  repeat 10 "$row"
-  echo "$row#"
+  repeat 2 "$post_row"
+  for gap in ...... ..... .... ... .. . ''; do echo "$post_row$gap#"; done
+  repeat 10 "$post_row"
+  echo "$post_row#"
   dot_below
 } > post.txt
 attempt out post.txt "post, all alone, caught at 01:14"
@@ -34,8 +31,8 @@ attempt out post.txt "post, all alone, caught at 01:14"
 # Two patches that are drawn apart stay apart.
 wide='####################'
 { repeat 20 "$wide"; repeat 10 ....................; repeat 50 "$wide"; } > apart.txt
-"$PROGRAM" out --silhouette apart.txt --gang 1 --effort 1 --frames 3 --directions 1 --scale 8 > said
-echo "1. Sunna the fidget: apart, all alone, caught at 01:30" | diff - said
+expect_output "1. Sunna the fidget: apart, all alone, caught at 01:30" \
+  out $small --effort 1 --silhouette apart.txt
 
 # A picture loses its specks too.
 cat > cat.pbm << END
