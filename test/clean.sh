@@ -14,6 +14,9 @@ diff -r fresh out
 
 expect_refusal 2 "*wall*" out $small --clean --wall 03:00
 expect_refusal 1 "*missing.txt*" out $small --clean --silhouette missing.txt
+echo "#$(repeat 999 . | tr -d '\n')#" > out/hair.ppm
+expect_refusal 1 "*too thin*" out $small --clean --silhouette out/hair.ppm
+rm out/hair.ppm
 
 # Without --clean, Tove's pictures stay beside Sunna's.
 expect_output "$sunna" out $quick

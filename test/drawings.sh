@@ -34,6 +34,28 @@ wide='####################'
 expect_output "1. Sunna the fidget: apart, all alone, caught at 01:30" \
   out $small --effort 1 --silhouette apart.txt
 
+# A thin neck holds two blocks together.
+wide='##############################'
+{ repeat 30 "$wide"; repeat 7 '.........#'; repeat 83 "$wide"; } > neck.txt
+expect_output "1. Sunna the fidget: neck, all alone, caught at 02:30" \
+  out $small --effort 1 --silhouette neck.txt
+
+# Blue is dark, and orange is light.
+{
+  echo "P3 18 20 255"
+  { repeat 19 "$post_row..."; echo "$post_row#.."; } | sed 's/[.]/255 165 0 /g; s/#/0 0 255 /g'
+} > blue_post.ppm
+attempt out blue_post.ppm "blue post, all alone, caught at 01:57"
+
+# Three rivals take two drawings in turn, whatever marks those are drawn with.
+echo XXXXXXXXXXXXXXXXXXXXXXXXXXXX > floor.txt
+draw_post | tr '.#' ' @' > post.txt
+expect_output "1. Ante the dreamer: post, all alone, caught at 02:15
+2. Lasse the daredevil: floor, all alone, caught at 00:00
+3. Sunna the fidget: floor, all alone, caught at 00:00" \
+  out --gang 3 --effort 1 --frames 3 --directions 1 --scale 8 \
+  --silhouette floor.txt --silhouette post.txt
+
 # A picture loses its specks too.
 cat > cat.pbm << END
 P1

@@ -87,3 +87,15 @@ for target in keep "$PWD/out/keep" ../out/keep ../hop; do
   expect_clean 3 "$sunna" out $small --effort 1
   cmp earlier/sprites/sunna-dance.ppm out/keep/sunna-dance.ppm
 done
+
+# Of two obstacles, it names sprites/, or else the one that would be saved first. Sunna enters
+# before Ante, who would win.
+start_with_folders() { rm -r out && mkdir -p "$@"; }
+start_with_folders out/results.ppm
+echo "a file" > out/sprites
+draw_post > out/old.ppm
+expect_refusal 3 "*sprites* isn't a folder*" out $small --clean
+start_with_folders out/sprites/sunna-skid.ppm out/sprites/sunna-sprint-wall-shadow.ppm
+expect_refusal 3 "*sunna-sprint-wall-shadow.ppm* is a folder*" out $small --wall caught --layers
+start_with_folders out/sprites/ante-sprint.ppm out/sprites/sunna-dance.ppm
+expect_refusal 3 "*sunna-dance.ppm* is a folder*" out --gang 2 --frames 3 --directions 1 --scale 8

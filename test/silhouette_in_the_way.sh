@@ -50,6 +50,7 @@ reset
 rm out/results.ppm
 mkdir out/results.ppm
 try_at sprites/sunna-dance.ppm $small
+try_at sprites/sunna-dance.ppm $small --clean
 
 # A link to one counts too, unless it leads out of the folder and --clean takes it away.
 reset
