@@ -1,9 +1,21 @@
-// These tests run the real main on a simulated machine.
+// These tests run the whole command, on a simulated machine. Those that call just one of its
+// modules are beside that module.
 import server/scenarios { CommandResult, main_host, read_file_bytes, run_command, write_file }
 import ./saved
 
 fn with_tool(scene: fn()) {
   scenarios.run(main, autostart: false, files: [("taken", "")], scene)
+}
+
+fn disk_changes() -> Int { main_host().edit_disk(disk => disk.changes_tried) }
+
+const quickly = "--effort 1 --gang 2 --frames 3 --directions 1 --scale 8"
+const cleanly = "--gang 1 --effort 1 --frames 3 --directions 1 --scale 8 --clean"
+
+// The command line
+
+test "--help lists --clean" with scenarios {
+  with_tool(() => { expect run_command("--help").stdout.contains("--clean") })
 }
 
 test "a wrong command line exits with 2, and a folder that can't be made with 3" with scenarios {
@@ -42,9 +54,7 @@ test "a time outside the night, or a ninth one, exits with 2 and saves nothing" 
   })
 }
 
-fn disk_changes() -> Int { main_host().edit_disk(disk => disk.changes_tried) }
-
-const quickly = "--effort 1 --gang 2 --frames 3 --directions 1 --scale 8"
+// Supplied silhouettes
 
 test "the rivals attempt a silhouette that's supplied" with scenarios {
   set_time_limit(120s)
@@ -93,6 +103,15 @@ test "a bad silhouette is explained" with scenarios {
   })
 }
 
+// A silhouette in the way
+
+fn refused(name: Str) -> CommandResult {
+  CommandResult {
+    exit_code: 3,
+    stderr: "shadows: saving {name} would replace a silhouette, so move it or use another folder\n",
+  }
+}
+
 test "a silhouette isn't saved over, even if it has a sheet's name" with scenarios {
   set_time_limit(120s)
   with_tool(() => {
@@ -103,13 +122,6 @@ test "a silhouette isn't saved over, even if it has a sheet's name" with scenari
     expect run.exit_code == 3 and run.stdout == ""
     expect run.stderr.contains("results.ppm") and run.stderr.contains("silhouette")
   })
-}
-
-fn refused(name: Str) -> CommandResult {
-  CommandResult {
-    exit_code: 3,
-    stderr: "shadows: saving {name} would replace a silhouette, so move it or use another folder\n",
-  }
 }
 
 test "a refused run leaves an earlier run's results alone" with scenarios {
@@ -154,11 +166,7 @@ test "between two rivals, it names the one who entered first" with scenarios {
   })
 }
 
-const cleanly = "--gang 1 --effort 1 --frames 3 --directions 1 --scale 8 --clean"
-
-test "--help lists --clean" with scenarios {
-  with_tool(() => { expect run_command("--help").stdout.contains("--clean") })
-}
+// Runs with --clean
 
 test "a run that's refused deletes nothing, and prints no count" with scenarios {
   with_tool(() => {
