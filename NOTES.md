@@ -43,7 +43,7 @@
 - A run saves the results, the village, the stories and then the sprites, from the winner down. Each grid is saved, then its matte, body and shadow, then its wall sheet and that one's three.
 - Of several obstacles, a run names a silhouette, or else FOLDER/sprites, or else anything else. Of two of a kind, it names the one that would be saved first, and between two rivals, the one who entered first.
 - A link to a silhouette counts as that silhouette, unless it leads out of its folder and `--clean` deletes it.
-- A pipe, a socket or a device under a name that the run saves is an obstacle too, unless `--clean` deletes it. So is a link that `--clean` would delete, if the way to FOLDER/sprites goes through it. A link from FOLDER/sprites to FOLDER itself is refused.
+- A pipe, a socket or a device under a name that the run saves is an obstacle too, unless `--clean` deletes it. So is a link that `--clean` would delete, if the way to FOLDER/sprites goes through it.
 - During a run, a silhouette is both the file that was read, wherever it's moved to, and any file that takes its place at the given path. A move to another disk makes a copy, which isn't one. Deleting one doesn't stop the run.
 - `--clean` also keeps any hard link to a given silhouette, and doesn't count it. It deletes other links to one, and links that lead to a folder or to nothing, if their names end in `.ppm`.
 - `--clean` goes through FOLDER/sprites and then FOLDER, in order of name. It stops at the first picture that it can't delete, and prints no count.
